@@ -1,0 +1,21 @@
+# Notes
+
+## Open questions about the spec
+- **What is a failure curve?** It's taken to be a table of crest heights and yearly failure
+  probabilities at the first year's sea level. Two points give the usual exponential curve.
+- **Which setup costs do joint works share?** The ring has one setup cost, paid once in each year
+  with any works. A section's own fixed cost is never shared.
+- **What if no schedule can keep the limit?** One is still printed, and called not acceptable. It
+  keeps the limit in every year that it can, and in the others it's as safe as the caps allow.
+- **When has a section reached its cap?** When one more whole step would take it over the cap.
+- **What happens after the last year?** Nothing is counted, so late raises look less worthwhile
+  than they are. A study should run well past the years that matter.
+
+## Rules that must always hold
+1. A schedule that breaks my flood probability limit in any year is never called acceptable.
+2. If any schedule can keep my limit, the one that I'm given does.
+3. A section's height never falls, and never passes its cap.
+4. Raises come in whole steps, and two raises of a section are at least the minimum years apart.
+5. The ring's risk in a year is that of its weakest section, and that's the section that is named.
+6. Every section that reaches its cap is named, and no other.
+7. The total is construction plus expected damage, discounted, and joint works pay for setup once.
