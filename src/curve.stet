@@ -1,0 +1,31 @@
+// A section's failure curve, which gives the chance that it fails in a year for any crest height.
+import json { Json }
+
+// The range only keeps arithmetic on heights from overflowing.
+pub type Centimeters = Int where -2_147_483_648 <= it <= 2_147_483_647
+pub type Probability = F64 where 0.0 <= it <= 1.0
+pub type PositiveProbability = F64 where 0.0 < it <= 1.0, "must be above 0 and at most 1"
+
+pub data Point is Json { height_cm: Centimeters, probability: PositiveProbability }
+
+pub type Curve = List<Point>
+  where it.size >= 2, "needs at least two points",
+    every i in 1..it.size { it[i - 1].height_cm < it[i].height_cm },
+    "must go from the lowest height to the highest, with no height twice",
+    every i in 1..it.size { it[i - 1].probability >= it[i].probability },
+    "can't give a higher dike a higher probability"
+
+// Between two points, each centimeter cuts the probability by the same factor. The first and last
+// stretches continue past the ends of the curve.
+pub fn probability_at(curve: Curve, height_cm: F64) -> Probability {
+  // Scaling from the point at or below the height makes the answer exact at every point.
+  anchor = curve.find_last_where(point => F64(point.height_cm) <= height_cm) else 0
+  stretch = min(anchor, curve.size - 2)
+  low = curve[stretch]
+  high = curve[stretch + 1]
+  spans = (height_cm - F64(curve[anchor].height_cm)) / F64(high.height_cm - low.height_cm)
+  scaled = curve[anchor].probability * (high.probability / low.probability).pow(spans)
+
+  // Far enough below the curve, failure is certain.
+  if scaled > 1.0 { 1.0 } else { scaled }
+}
