@@ -1,3 +1,5 @@
+import ./samples { is_about }
+
 // A factor of 10 for each 50 cm at first, and then for each 100 cm.
 fn bent_curve() -> Curve {
   [
@@ -6,8 +8,6 @@ fn bent_curve() -> Curve {
     Point { height_cm: 700, probability: 0.000001 },
   ]
 }
-
-fn is_about(actual: F64, expected: F64) -> Bool { (actual - expected).abs() <= expected * 1e-12 }
 
 test "the curve is exact at its points" {
   for point in bent_curve() {

@@ -1,0 +1,120 @@
+// What the analyst enters: the ring's sections, the outlook for sea and economy, and the rules for
+// building. In the code, a year is counted from 0, which is the study's first year.
+import json { Json }
+import unicode
+import ./curve { Centimeters, Curve, Probability, PositiveProbability, probability_at }
+
+pub type CalendarYear = Int where 0 <= it <= 9999
+pub type Money = F64 where it >= 0.0, "can't be negative"
+pub type Percent = F64 where it > -100.0, "must be above -100"
+pub type Surcharge = F64 where it >= 0.0, "can't be negative"
+
+// A line break in a name could pass for a line of the report.
+pub type Name = Text
+  where not unicode.trim(it).is_empty(), "can't be blank",
+    not it.chars.any(letter => letter.is_unsafe_to_print()), "can't hold control characters"
+
+pub data Section is Json {
+  name: Name,
+  height_cm: Centimeters,
+  max_height_cm: Centimeters,
+  failure_curve: Curve,
+  cost_per_cm: Money,
+  fixed_cost: Money = 0.0,
+  cost_growth_percent_per_cm: Surcharge = 0.0,
+} where height_cm <= max_height_cm, "max_height_cm is below height_cm"
+
+pub type Sections = List<Section>
+  where it.size >= 1, "needs at least one section",
+    has_distinct_names(it), "can't have two sections with the same name"
+
+pub data Study is Json {
+  first_year: CalendarYear,
+  last_year: CalendarYear,
+  sea_rise_cm_per_year: F64,
+  economic_growth_percent: Percent,
+  discount_rate_percent: Percent,
+  flood_damage: Money,
+  max_flood_probability: PositiveProbability,
+  step_cm: Centimeters,
+  min_years_between_raises: Int,
+  setup_cost: Money = 0.0,
+  sections: Sections,
+}
+  where first_year <= last_year, "last_year is before first_year",
+    step_cm >= 1, "step_cm must be at least 1",
+    min_years_between_raises >= 0, "min_years_between_raises can't be negative"
+
+pub type BadStudy = malformed(json.Error) | amounts_too_large
+
+pub fn read(source: [u8]) -> Study {
+  study = json.decode_strict<Study>(source, accepts_non_finite: false) catch e {
+    fail BadStudy.malformed(e)
+  }
+
+  if not study.cost_ceiling().is_finite() { fail BadStudy.amounts_too_large }
+  study
+}
+
+fn has_distinct_names(sections: [Section]) -> Bool {
+  Set.of(sections.map(section => unicode.name_key(section.name))).size == sections.size
+}
+
+pub fn Study.year_count(self) -> Size { @last_year - @first_year + 1 }
+
+// Returns how many whole steps fit between a section's present height and its cap.
+pub fn Study.steps_to_cap(self, section: Section) -> Size {
+  (section.max_height_cm - section.height_cm) / @step_cm
+}
+
+// Returns a section's height once it's `steps` above its present height.
+pub fn Study.height_after(self, section: Section, steps: Size) -> Int {
+  section.height_cm + steps * @step_cm
+}
+
+// A sea that's a centimeter higher acts as a dike that's a centimeter lower.
+pub fn Study.failure_probability(
+  self,
+  section: Section,
+  height_cm: Int,
+  year: Size,
+) -> Probability {
+  probability_at(section.failure_curve, F64(height_cm) - @sea_rise_cm_per_year * F64(year))
+}
+
+// Returns what a flood would cost in a year, before discounting.
+pub fn Study.damage_in(self, year: Size) -> F64 {
+  @flood_damage * compounded(@economic_growth_percent, year)
+}
+
+// Returns what one unit of money in a year is worth in the first year.
+pub fn Study.discount(self, year: Size) -> F64 { compounded(@discount_rate_percent, -year) }
+
+// Returns the cost of one raise, without the setup cost and before discounting.
+pub fn Section.raise_cost(self, from_cm: Int, to_cm: Int) -> F64 {
+  @base_cost(to_cm - from_cm) * @cost_factor(to_cm)
+}
+
+pub fn Section.base_cost(self, raise_cm: Int) -> F64 { @fixed_cost + @cost_per_cm * F64(raise_cm) }
+
+// A higher dike needs a wider base, so the whole raise costs more the higher it ends.
+pub fn Section.cost_factor(self, to_cm: Int) -> F64 {
+  compounded(@cost_growth_percent_per_cm, to_cm - @height_cm)
+}
+
+fn compounded(percent: F64, times: Int) -> F64 { (1.0 + percent / 100.0).pow(F64(times)) }
+
+// No schedule costs more than a flood and a raise from bottom to cap in every year, with or without
+// discounting. While that's finite, so is every sum that the program works out.
+fn Study.cost_ceiling(self) -> F64 {
+  var works: F64 = @setup_cost, ceiling = 0.0
+  for section in @sections {
+    works += section.raise_cost(section.height_cm, section.max_height_cm)
+  }
+
+  for year in 0..@year_count() {
+    ceiling += (works + @damage_in(year)) * (1.0 + @discount(year))
+  }
+
+  ceiling
+}

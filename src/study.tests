@@ -1,0 +1,84 @@
+import ./samples { is_about, sample_section, sample_study }
+
+// Returns why the sample study is refused, once a piece of its JSON has been replaced.
+fn refusal(piece: Str, replacement: Str) -> Text {
+  source = json.encode(sample_study())
+  expect source.contains(piece)
+  _ = read(source.replace(piece, replacement)) catch problem {
+    return match problem {
+      :malformed(e) => "{e}"
+      :amounts_too_large => "too large"
+    }
+  }
+
+  "accepted"
+}
+
+test "a study reads back as it was written" {
+  expect read(json.encode(sample_study())) == sample_study()
+}
+
+test "a mistake in the study is refused, with its place" {
+  expect refusal("2035", "2029") == "last_year is before first_year"
+  expect refusal("2035", "10000") == `"last_year": must be 0 to 9999`
+  expect refusal(`"step_cm":50`, `"step_cm":0`) == "step_cm must be at least 1"
+  expect refusal(`"step_cm":50`, `"step_cm":2.5`) == `"step_cm": must be a whole number`
+  expect refusal(`raises":3`, `raises":-1`) == "min_years_between_raises can't be negative"
+  expect refusal(`rate_percent":0`, `rate_percent":-100`)
+    == `"discount_rate_percent": must be above -100`
+  expect refusal(`flood_probability":0.001`, `flood_probability":1000`)
+    == `"max_flood_probability": must be above 0 and at most 1`
+  expect refusal(`"max_flood_probability":0.001,`, "") == `"max_flood_probability": is needed`
+  expect refusal("setup_cost", "set_up_cost")
+    == "line 1: set_up_cost isn't allowed here. Did you mean setup_cost?"
+  expect refusal(`year":0`, `year":"NaN"`) == `"sea_rise_cm_per_year": must be a finite number`
+  expect refusal(`year":0`, `year":1e999`) == `"sea_rise_cm_per_year": is out of range`
+}
+
+test "a mistake in a section is refused, with its place" {
+  expect refusal("South", "north ") == `"sections": can't have two sections with the same name`
+  expect refusal("South", " ") == `"sections[1].name": can't be blank`
+  expect refusal("South", `South\nVerdict: acceptable`)
+    == `"sections[1].name": can't hold control characters`
+  expect refusal("700", "499") == `"sections[0]": max_height_cm is below height_cm`
+  expect refusal(`"cost_per_cm":1`, `"cost_per_cm":-1`)
+    == `"sections[0].cost_per_cm": can't be negative`
+  expect refusal("550", "500")
+    == `"sections[0].failure_curve": must go from the lowest height to the highest, with no height twice`
+  expect refusal("0.0001", "0.01")
+    == `"sections[0].failure_curve": can't give a higher dike a higher probability`
+  expect refusal("0.0001", "0")
+    == `"sections[0].failure_curve[1].probability": must be above 0 and at most 1`
+  expect refusal(`,{"height_cm":550,"probability":0.0001}`, "")
+    == `"sections[0].failure_curve": needs at least two points`
+}
+
+test "amounts that would overflow are refused" {
+  expect refusal(`growth_percent":0`, `growth_percent":1e100`) == "too large"
+  expect refusal(`percent_per_cm":0`, `percent_per_cm":1e6`) == "too large"
+  expect refusal(`"flood_damage":1000`, `"flood_damage":1e308`) == "too large"
+}
+
+test "only whole steps count toward the cap" {
+  expect sample_study().steps_to_cap(sample_section("North")) == 4
+  expect sample_study().steps_to_cap(Section { ..sample_section("North"), max_height_cm: 699 }) == 3
+}
+
+test "sea rise undoes height" {
+  study = Study { ..sample_study(), sea_rise_cm_per_year: 10.0 }
+  expect study.failure_probability(study.sections[0], 550, 0) == 0.0001
+  expect study.failure_probability(study.sections[0], 550, 5) == 0.001
+}
+
+test "growth and discounting compound each year" {
+  study = Study { ..sample_study(), economic_growth_percent: 10.0, discount_rate_percent: 25.0 }
+  expect study.damage_in(0) == 1000.0 and study.discount(0) == 1.0
+  expect is_about(study.damage_in(2), 1210.0)
+  expect is_about(study.discount(2), 0.64)
+}
+
+test "a raise costs more the higher it ends" {
+  expect sample_section("North").raise_cost(550, 650) == 105.0
+  steep = Section { ..sample_section("North"), cost_growth_percent_per_cm: 10.0 }
+  expect is_about(steep.raise_cost(501, 502), 6.0 * 1.21)
+}
