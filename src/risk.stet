@@ -1,0 +1,98 @@
+// The flood risk that a schedule leaves in each year, and whether that's acceptable.
+import ./curve { Probability }
+import ./schedule { Schedule }
+import ./study { Study }
+
+pub data YearRisk { weakest: Size, probability: Probability }
+
+// A run of years, from `first` through `last`, in which the same section is the weakest.
+pub data Period { first: Size, last: Size, weakest: Size }
+
+pub fn section_probability(study: Study, schedule: Schedule, at: Size, year: Size) -> Probability {
+  section = study.sections[at]
+  study.failure_probability(section, study.height_after(section, schedule[at][year]), year)
+}
+
+// The weakest section sets the ring's risk. In a tie, it's the first one in the study.
+pub fn risk_in(study: Study, schedule: Schedule, year: Size) -> YearRisk {
+  claim result.weakest < study.sections.size
+  claim result.probability == section_probability(study, schedule, result.weakest, year)
+  claim every at in 0..study.sections.size {
+    section_probability(study, schedule, at, year) <= result.probability
+  }
+
+  var risk = YearRisk { weakest: 0, probability: section_probability(study, schedule, 0, year) }
+  for at in 1..study.sections.size {
+    probability = section_probability(study, schedule, at, year)
+    if probability > risk.probability { risk = YearRisk { weakest: at, probability } }
+  }
+
+  risk
+}
+
+pub fn yearly_risks(study: Study, schedule: Schedule) -> List<YearRisk> {
+  claim result.size == study.year_count()
+  claim every year, risk in result { identical(risk, risk_in(study, schedule, year)) }
+
+  List.filled_by(study.year_count(), year => risk_in(study, schedule, year))
+}
+
+pub fn YearRisk.breaks_limit(self, study: Study) -> Bool {
+  @probability > study.max_flood_probability
+}
+
+pub spec fn keeps_limit(study: Study, schedule: Schedule) -> Bool {
+  every year in 0..study.year_count() {
+    every at in 0..study.sections.size {
+      section_probability(study, schedule, at, year) <= study.max_flood_probability
+    }
+  }
+}
+
+pub fn is_acceptable(study: Study, schedule: Schedule) -> Bool {
+  claim result == keeps_limit(study, schedule)
+
+  for year in 0..study.year_count() {
+    if risk_in(study, schedule, year).breaks_limit(study) { return false }
+  }
+
+  true
+}
+
+// The periods cover the years before `end` in order, and each names its years' weakest section.
+spec fn divides_years(found: [Period], risks: [YearRisk], end: Int) -> Bool {
+  end == if found.is_empty() { 0 } else { found[found.size - 1].last + 1 }
+    and every at, period in found {
+      period.first == if at == 0 { 0 } else { found[at - 1].last + 1 }
+        and period.first <= period.last < risks.size
+        and every year in period.first..=period.last { risks[year].weakest == period.weakest }
+    }
+}
+
+pub fn periods(risks: [YearRisk]) -> List<Period> {
+  claim divides_years(result, risks, risks.size)
+
+  var found = List<Period>(), first = 0
+  for year, risk in risks {
+    invariant divides_years(found, risks, first)
+    invariant first <= year and (first == year or year < risks.size)
+    invariant every earlier in first..year { risks[earlier].weakest == risks[year].weakest }
+
+    if year + 1 < risks.size and risks[year + 1].weakest == risk.weakest { continue }
+    found.push(Period { first, last: year, weakest: risk.weakest })
+    first = year + 1
+  }
+
+  found
+}
+
+// Returns the damage to expect in a year with this flood probability, discounted.
+pub fn expected_damage(study: Study, year: Size, probability: Probability) -> F64 {
+  probability * study.damage_in(year) * study.discount(year)
+}
+
+pub fn total_expected_damage(study: Study, risks: [YearRisk]) -> F64 {
+  var total = 0.0
+  for year, risk in risks { total += expected_damage(study, year, risk.probability) }
+  total
+}

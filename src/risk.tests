@@ -1,0 +1,39 @@
+import ./samples { is_about, sample_study }
+
+// North is raised first, and South overtakes it two years later.
+fn leapfrog() -> Schedule { [[0, 1, 1, 1, 1, 1], [0, 0, 0, 2, 2, 2]] }
+
+test "the weakest section sets the risk, and a tie goes to the first" {
+  expect risk_in(sample_study(), leapfrog(), 0) == YearRisk { weakest: 0, probability: 0.001 }
+  expect risk_in(sample_study(), leapfrog(), 1) == YearRisk { weakest: 1, probability: 0.001 }
+  expect risk_in(sample_study(), leapfrog(), 3) == YearRisk { weakest: 0, probability: 0.0001 }
+}
+
+test "a period ends when another section becomes the weakest" {
+  expect periods(yearly_risks(sample_study(), leapfrog())) == [
+    Period { first: 0, last: 0, weakest: 0 },
+    Period { first: 1, last: 2, weakest: 1 },
+    Period { first: 3, last: 5, weakest: 0 },
+  ]
+}
+
+test "a risk that equals the limit is acceptable, and the least bit more isn't" {
+  expect is_acceptable(sample_study(), leapfrog())
+  stricter = Study { ..sample_study(), max_flood_probability: F64(0.001).nextafter(0.0) }
+  expect not is_acceptable(stricter, leapfrog())
+}
+
+test "one bad year in one section is enough, whether it's the first or the last" {
+  study = Study { ..sample_study(), sea_rise_cm_per_year: 10.5, max_flood_probability: 0.0001 }
+  high: List<Size> = [3, 3, 3, 3, 3, 3]
+  expect is_acceptable(study, [high, high])
+  expect not is_acceptable(study, [high, [0, 3, 3, 3, 3, 3]])
+  expect not is_acceptable(study, [[2, 2, 2, 2, 2, 2], high])
+}
+
+test "expected damage grows with the economy, and is discounted" {
+  flat = sample_study()
+  expect is_about(total_expected_damage(flat, yearly_risks(flat, leapfrog())), 3.3)
+  study = Study { ..flat, economic_growth_percent: 50.0, discount_rate_percent: 100.0 }
+  expect is_about(expected_damage(study, 2, 0.001), 0.5625)
+}
