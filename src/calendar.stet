@@ -1,0 +1,135 @@
+// The works that a schedule calls for, what they cost, and which sections they take to the cap.
+import ./schedule { Schedule, is_buildable, is_raised_in, rises_in, steps_before }
+import ./study { Study }
+
+pub data Raise { year: Size, section: Size, from_cm: Int, to_cm: Int }
+
+// The raise goes up, by whole steps, and stays within the cap.
+pub spec fn is_sound(study: Study, raise: Raise) -> Bool {
+  raise.section < study.sections.size
+    and study.sections[raise.section].height_cm <= raise.from_cm < raise.to_cm
+    and raise.to_cm <= study.sections[raise.section].max_height_cm
+    and (raise.to_cm - raise.from_cm) % study.step_cm == 0
+}
+
+// A section's later raise waits the minimum number of years, and finds that no height was lost.
+pub spec fn may_follow(study: Study, earlier: Raise, later: Raise) -> Bool {
+  earlier.section != later.section
+    or (earlier.to_cm <= later.from_cm
+      and later.year - earlier.year >= study.min_years_between_raises)
+}
+
+spec fn is_scheduled(study: Study, schedule: Schedule, raise: Raise) -> Bool {
+  if raise.section >= schedule.size or raise.section >= study.sections.size { return false }
+  track = schedule[raise.section]
+  base = study.sections[raise.section].height_cm
+  rises_in(track, raise.year)
+    and raise.from_cm == base + steps_before(track, raise.year) * study.step_cm
+    and raise.to_cm == base + track[raise.year] * study.step_cm
+}
+
+spec fn is_in_order(calendar: [Raise]) -> Bool {
+  every later in 0..calendar.size {
+    every earlier in 0..later {
+      calendar[earlier].section != calendar[later].section
+        or calendar[earlier].year < calendar[later].year
+    }
+  }
+}
+
+proof fn scheduled_is_sound(study: Study, schedule: Schedule, raise: Raise) {
+  require is_buildable(study, schedule), is_scheduled(study, schedule, raise)
+  claim is_sound(study, raise)
+}
+
+proof fn scheduled_may_follow(study: Study, schedule: Schedule, earlier: Raise, later: Raise) {
+  require is_buildable(study, schedule)
+  require is_scheduled(study, schedule, earlier), is_scheduled(study, schedule, later)
+  require earlier.section != later.section or earlier.year < later.year
+  claim may_follow(study, earlier, later)
+}
+
+// Lists the raises by year, and within a year in the study's order.
+pub fn raises(study: Study, schedule: Schedule) -> List<Raise> {
+  proved require is_buildable(study, schedule)
+  claim every raise in result { is_sound(study, raise) } by {
+    scheduled_is_sound(study, schedule, raise)
+  }
+
+  claim every later in 0..result.size {
+    every earlier in 0..later { may_follow(study, result[earlier], result[later]) }
+  } by {
+    scheduled_may_follow(study, schedule, result[earlier], result[later])
+  }
+
+  var found = List<Raise>()
+  for year in 0..study.year_count() {
+    invariant every raise in found { is_scheduled(study, schedule, raise) and raise.year < year }
+    invariant is_in_order(found)
+
+    for at, track in schedule {
+      invariant every raise in found {
+        is_scheduled(study, schedule, raise)
+          and (raise.year < year or (raise.year == year and raise.section < at))
+      }
+
+      invariant is_in_order(found)
+
+      if not is_raised_in(track, year) { continue }
+      section = study.sections[at]
+      found.push(Raise {
+        year,
+        section: at,
+        from_cm: study.height_after(section, steps_before(track, year)),
+        to_cm: study.height_after(section, track[year]),
+      })
+    }
+  }
+
+  found
+}
+
+// Returns the cost of one raise, without the setup cost and before discounting.
+pub fn Raise.cost(self, study: Study) -> F64 {
+  study.sections[@section].raise_cost(@from_cm, @to_cm)
+}
+
+// Returns the cost of one year's raises, which share the setup cost, before discounting.
+pub fn works_cost(study: Study, works: [Raise]) -> F64 {
+  var total: F64 = study.setup_cost
+  for raise in works { total += raise.cost(study) }
+  total
+}
+
+// The amounts are discounted. `setup_saved` is what each raise paying for its own setup would add.
+pub data Construction { cost: F64, setup_saved: F64 }
+
+pub fn construction(study: Study, calendar: [Raise]) -> Construction {
+  var cost = 0.0, setup_saved = 0.0
+  for works in calendar.chunks_by(raise => raise.year) {
+    discount = study.discount(works[0].year)
+    cost += works_cost(study, works) * discount
+    setup_saved += study.setup_cost * discount * F64(works.size - 1)
+  }
+
+  Construction { cost, setup_saved }
+}
+
+pub fn final_height(study: Study, schedule: Schedule, at: Size) -> Int {
+  study.height_after(study.sections[at], schedule[at][study.year_count() - 1])
+}
+
+// Lists the sections that end so high that one more step would pass their cap.
+pub fn capped_sections(study: Study, schedule: Schedule) -> List<Size> {
+  claim every at in 0..study.sections.size {
+    result.has(at)
+      == (final_height(study, schedule, at) + study.step_cm > study.sections[at].max_height_cm)
+  }
+
+  var capped = List<Size>()
+  for at, section in study.sections {
+    if schedule[at][study.year_count() - 1] >= study.steps_to_cap(section) { capped.push(at) }
+  }
+
+  capped
+}
