@@ -1,4 +1,5 @@
 // Studies for the tests of every module.
+import random
 import ./curve { Point }
 import ./study { Section, Study }
 
@@ -35,5 +36,44 @@ pub fn sample_study() -> Study {
 }
 
 pub fn is_about(actual: F64, expected: F64) -> Bool {
+  if not expected.is_finite() { return actual == expected }
   (actual - expected).abs() <= expected.abs() * 1e-9
+}
+
+fn draw(edit rng: random.Rng, low: F64, high: F64) -> F64 { low + rng.float() * (high - low) }
+
+// Makes a study in which raising is often worthwhile, and the limit is sometimes out of reach.
+pub fn random_study(seed: u32, section_count: Size, years: Size, most_steps: Size) -> Study {
+  var rng = random.new(seed), sections = List<Section>()
+  for at in 0..section_count {
+    height_cm = 400 + rng.below(200)
+    probability = draw(edit rng, 0.001, 0.01)
+    sections.push(Section {
+      name: "Section {at}",
+      height_cm,
+      max_height_cm: height_cm + 20 * most_steps + 19 - rng.below(40),
+      failure_curve: [
+        Point { height_cm, probability },
+        Point { height_cm: height_cm + 30, probability: probability * draw(edit rng, 0.1, 0.5) },
+        Point { height_cm: height_cm + 80, probability: probability * draw(edit rng, 0.005, 0.1) },
+      ],
+      cost_per_cm: draw(edit rng, 0.1, 1.0),
+      fixed_cost: draw(edit rng, 0.0, 10.0),
+      cost_growth_percent_per_cm: draw(edit rng, 0.0, 0.5),
+    })
+  }
+
+  Study {
+    first_year: 2030,
+    last_year: 2029 + years,
+    sea_rise_cm_per_year: draw(edit rng, -1.0, 10.0),
+    economic_growth_percent: draw(edit rng, -5.0, 30.0),
+    discount_rate_percent: draw(edit rng, -5.0, 40.0),
+    flood_damage: draw(edit rng, 0.0, 8000.0),
+    max_flood_probability: draw(edit rng, 0.001, 0.03),
+    step_cm: 20,
+    min_years_between_raises: rng.below(4),
+    setup_cost: draw(edit rng, 0.0, 30.0),
+    sections,
+  }
 }

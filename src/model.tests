@@ -1,0 +1,62 @@
+// A slow, plain model of the problem, which calls none of the program's code.
+import ./study { Section, Study }
+
+pub fn model_probability(study: Study, section: Section, steps: Int, year: Int) -> F64 {
+  height = F64(section.height_cm + steps * study.step_cm) - study.sea_rise_cm_per_year * F64(year)
+  points = section.failure_curve
+  var at = 0
+  while at + 2 < points.size and F64(points[at + 1].height_cm) < height { at += 1 }
+  share =
+    (height - F64(points[at].height_cm)) / F64(points[at + 1].height_cm - points[at].height_cm)
+  logarithm = (1.0 - share) * points[at].probability.ln() + share * points[at + 1].probability.ln()
+  min(logarithm.exp(), 1.0)
+}
+
+// Returns construction plus expected damage, discounted. It's infinite if some year is riskier than
+// both the limit and the ring with every section at its cap.
+pub fn model_cost(study: Study, schedule: [List<Size>]) -> F64 {
+  var total = 0.0, discount = 1.0, damage: F64 = study.flood_damage
+  for year in 0..=study.last_year - study.first_year {
+    var risk = 0.0, lowest_risk = 0.0, has_works = false
+    for at, section in study.sections {
+      steps = schedule[at][year]
+      most_steps = (section.max_height_cm - section.height_cm) / study.step_cm
+      risk = max(risk, model_probability(study, section, steps, year))
+      lowest_risk = max(lowest_risk, model_probability(study, section, most_steps, year))
+      raise_cm = (steps - if year == 0 { 0 } else { schedule[at][year - 1] }) * study.step_cm
+      if raise_cm > 0 {
+        factor = (1.0 + section.cost_growth_percent_per_cm / 100.0).powi(steps * study.step_cm)
+        total += (section.fixed_cost + section.cost_per_cm * F64(raise_cm)) * factor * discount
+        has_works = true
+      }
+    }
+
+    if risk > study.max_flood_probability and risk > lowest_risk { return F64.infinity() }
+    if has_works { total += study.setup_cost * discount }
+    total += risk * damage * discount
+    damage *= 1.0 + study.economic_growth_percent / 100.0
+    discount /= 1.0 + study.discount_rate_percent / 100.0
+  }
+
+  total
+}
+
+// Lists every way to raise one section within the rules.
+pub fn every_track(study: Study, section: Section) -> List<List<Size>> {
+  years = study.last_year - study.first_year + 1
+  most_steps = (section.max_height_cm - section.height_cm) / study.step_cm
+  var tracks = List<List<Size>>(), open: List<(List<Size>, Int)> = [(List.filled(years, 0), 0)]
+  while open.pop() is some((track, first_free_year)) {
+    for year in first_free_year..years {
+      for steps in track[years - 1] + 1..=most_steps {
+        raised: List<Size> =
+          List.filled_by(years, other => if other < year { track[other] } else { steps })
+        open.push((raised, year + max(study.min_years_between_raises, 1)))
+      }
+    }
+
+    tracks.push(track)
+  }
+
+  tracks
+}

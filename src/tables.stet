@@ -1,0 +1,110 @@
+// The numbers that the search needs again and again, worked out once.
+import ./schedule { Schedule, is_raised_in, steps_before }
+import ./study { Section, Study }
+
+pub data SectionTable {
+  top: Size,                     // the most steps that are worth trying
+  probability: List<List<F64>>,  // by steps, and then by year
+  cost_factor: List<F64>,        // by steps
+}
+
+pub data Tables {
+  study: Study,
+  discount: List<F64>,    // by year
+  flood_cost: List<F64>,  // by year, discounted
+  allowed: List<F64>,     // by year
+  sections: List<SectionTable>,
+}
+
+pub fn Tables.new(study: Study) -> Tables {
+  years = study.year_count()
+  allowed = List.filled_by(years, year => allowed_probability(study, year))
+  Tables {
+    study,
+    discount: List.filled_by(years, year => study.discount(year)),
+    flood_cost: List.filled_by(years, year => study.damage_in(year) * study.discount(year)),
+    allowed,
+    sections: study.sections.map(section => section_table(study, section, allowed)),
+  }
+}
+
+// This is the limit, except in a year when the caps put it out of reach. The ring then has to be as
+// safe as the caps allow.
+pub fn allowed_probability(study: Study, year: Size) -> F64 {
+  var allowed: F64 = study.max_flood_probability
+  for section in study.sections {
+    lowest = probability_after(study, section, study.steps_to_cap(section), year)
+    if lowest > allowed { allowed = lowest }
+  }
+
+  allowed
+}
+
+fn probability_after(study: Study, section: Section, steps: Size, year: Size) -> F64 {
+  study.failure_probability(section, study.height_after(section, steps), year)
+}
+
+fn section_table(study: Study, section: Section, allowed: [F64]) -> SectionTable {
+  var top: Size = 0
+  while top < study.steps_to_cap(section) and not is_high_enough(study, section, top, allowed) {
+    top += 1
+  }
+
+  SectionTable {
+    top,
+    probability: List.filled_by(top + 1, steps => {
+      List.filled_by(allowed.size, year => probability_after(study, section, steps, year))
+    }),
+    cost_factor: List.filled_by(top + 1, steps => {
+      section.cost_factor(study.height_after(section, steps))
+    }),
+  }
+}
+
+// Says whether going any higher is pointless, so that a generous cap doesn't slow the search. It is
+// if this height is always allowed, and if in every year one more step would cost more than all the
+// damage that going to the cap could still prevent.
+fn is_high_enough(study: Study, section: Section, steps: Size, allowed: [F64]) -> Bool {
+  step_cost = section.cost_per_cm * F64(study.step_cm)
+  var preventable = 0.0
+  for year in reverse 0..allowed.size {
+    probability = probability_after(study, section, steps, year)
+    lowest = probability_after(study, section, study.steps_to_cap(section), year)
+    preventable += (probability - lowest) * study.damage_in(year) * study.discount(year)
+    if probability > allowed[year] or preventable > step_cost * study.discount(year) {
+      return false
+    }
+  }
+
+  true
+}
+
+// Returns the cost of one raise, without the setup cost and before discounting.
+pub fn Tables.raise_cost(self, at: Size, from: Size, to: Size) -> F64 {
+  if to <= from { return 0.0 }
+  @study.sections[at].base_cost((to - from) * @study.step_cm) * @sections[at].cost_factor[to]
+}
+
+// Returns a year's discounted expected damage, or infinity if its probability isn't allowed.
+pub fn Tables.damage(self, year: Size, probability: F64) -> F64 {
+  if probability > @allowed[year] { F64.infinity() } else { probability * @flood_cost[year] }
+}
+
+// Returns what the search minimizes: construction plus expected damage, discounted.
+pub fn Tables.cost(self, schedule: Schedule) -> F64 {
+  var total = 0.0
+  for year, discount in @discount {
+    var works = 0.0, setup = 0.0, probability = 0.0
+    for at, track in schedule {
+      probability = max(probability, @sections[at].probability[track[year]][year])
+      if is_raised_in(track, year) {
+        works += @raise_cost(at, steps_before(track, year), track[year])
+        setup = @study.setup_cost
+      }
+    }
+
+    total += (works + setup) * discount + @damage(year, probability)
+  }
+
+  total
+}
