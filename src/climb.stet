@@ -1,0 +1,140 @@
+// The dynamic program. It finds the cheapest way for a group of sections to climb a ladder, while
+// the other sections keep their schedules.
+import ./ladder { Ladder }
+import ./schedule { Schedule, Track, is_raised_in }
+import ./tables { Tables }
+
+// What the sections outside the group contribute in each year.
+data Surroundings {
+  probability: List<F64>,
+  setup: List<F64>,  // discounted, and 0 in a year when their works already pay for it
+}
+
+// What's known about one rung, for each year. The costs run from that year to the end of the study.
+data Outlook {
+  after_works: List<F64>,  // the least cost, if works have just reached this rung
+  builds: List<Bool>,      // whether it's cheapest to go higher now, if works are allowed
+}
+
+// Returns the schedule with the members' tracks replaced by their cheapest climb, or none if every
+// climb has a year that's riskier than allowed.
+pub fn cheapest_climb(tables: Tables, schedule: Schedule, ladder: Ladder) -> Schedule? {
+  years = tables.study.year_count()
+  around = surroundings(tables, schedule, ladder.members)
+
+  // A rung's outlook depends only on the higher rungs, so work down from the top.
+  var outlooks = List.filled(ladder.rungs.size, Outlook { after_works: [], builds: [] })
+  var least_cost = F64.infinity()
+  for rung in reverse 0..ladder.rungs.size {
+    var building = List.filled(years, F64.infinity())
+    for higher in rung + 1..ladder.rungs.size {
+      cost = move_cost(tables, ladder, rung, higher)
+      keep_cheaper(edit building, cost, tables.discount, outlooks[higher].after_works)
+    }
+
+    for year, setup in around.setup { building[year] += setup }
+    (outlook, from_start) = outlook_of(tables, rung_damage(tables, ladder, rung, around), building)
+    outlooks[rung] = outlook
+    least_cost = from_start
+  }
+
+  if not least_cost.is_finite() { return none }
+  path = best_path(tables, ladder, outlooks)
+  var climbed = copy schedule
+  for member, at in ladder.members { climbed[at] = path.map(rung => ladder.rungs[rung][member]) }
+  climbed
+}
+
+fn surroundings(tables: Tables, schedule: Schedule, members: [Size]) -> Surroundings {
+  var probability = List.filled(tables.study.year_count(), 0.0)
+  var setup = tables.discount.map(discount => tables.study.setup_cost * discount)
+  for at, track in schedule {
+    if members.has(at) { continue }
+    for year, steps in track {
+      probability[year] = max(probability[year], tables.sections[at].probability[steps][year])
+      if is_raised_in(track, year) { setup[year] = 0.0 }
+    }
+  }
+
+  Surroundings { probability, setup }
+}
+
+// Returns the cost of the raises between two rungs, without the setup cost and before discounting.
+fn move_cost(tables: Tables, ladder: Ladder, from: Size, to: Size) -> F64 {
+  var total = 0.0
+  for member, at in ladder.members {
+    total += tables.raise_cost(at, ladder.rungs[from][member], ladder.rungs[to][member])
+  }
+
+  total
+}
+
+// For each year, tries one more move, which costs `cost` and then `afterward`.
+simd fn keep_cheaper(edit least: [F64], cost: F64, discount: [F64], afterward: [F64]) {
+  require discount.size == least.size, afterward.size == least.size
+
+  for year in 0..least.size {
+    total = cost * discount[year] + afterward[year]
+    least[year] = if total < least[year] { total } else { least[year] }
+  }
+}
+
+// Returns each year's expected damage while the group stands on a rung.
+fn rung_damage(tables: Tables, ladder: Ladder, rung: Size, around: Surroundings) -> List<F64> {
+  var ring = copy around.probability
+  for member, at in ladder.members {
+    for year, probability in tables.sections[at].probability[ladder.rungs[rung][member]] {
+      ring[year] = max(ring[year], probability)
+    }
+  }
+
+  List.filled_by(ring.size, year => tables.damage(year, ring[year]))
+}
+
+// Returns the first year in which works may follow those of `year`, or else the end of the study.
+fn next_chance(tables: Tables, year: Size) -> Size {
+  year + min(max(tables.study.min_years_between_raises, 1), tables.study.year_count() - year)
+}
+
+// Chooses between waiting and building in each year, from the last one back. It also returns the
+// least cost of the whole study from this rung. In a tie, it waits.
+fn outlook_of(tables: Tables, damage: [F64], building: [F64]) -> (Outlook, F64) {
+  years = damage.size
+  var when_free = List.filled(years + 1, 0.0)
+  var outlook = Outlook { after_works: List.filled(years, 0.0), builds: List.filled(years, false) }
+  for year in reverse 0..years {
+    waiting = damage[year] + when_free[year + 1]
+    outlook.builds[year] = building[year] < waiting
+    when_free[year] = min(building[year], waiting)
+
+    free_year = next_chance(tables, year)
+    var total = when_free[free_year]
+    for yearly in damage[year..free_year] { total += yearly }
+    outlook.after_works[year] = total
+  }
+
+  (outlook, when_free[0])
+}
+
+// Follows the cheapest choices forward, and returns the rung for each year.
+fn best_path(tables: Tables, ladder: Ladder, outlooks: [Outlook]) -> Track {
+  var path: Track = [], rung: Size = 0
+  while path.size < tables.study.year_count() {
+    year = path.size
+    if not outlooks[rung].builds[year] {
+      path.push(rung)
+      continue
+    }
+
+    totals = List.filled_by(outlooks.size - rung - 1, above => {
+      higher = rung + 1 + above
+      move_cost(tables, ladder, rung, higher) * tables.discount[year]
+        + outlooks[higher].after_works[year]
+    })
+
+    rung += 1 + (totals.find_min_by(total => total) else panic("the top rung never builds"))
+    path.grow_to(next_chance(tables, year), rung)
+  }
+
+  path
+}

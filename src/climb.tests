@@ -1,0 +1,65 @@
+import ./model { every_track, model_cost }
+import ./samples { is_about, random_study, sample_section, sample_study }
+import ./schedule { check_schedule }
+import ./study { Study }
+
+fn climb_first_section(study: Study, schedule: Schedule) -> Schedule? {
+  tables = Tables(study)
+  cheapest_climb(tables, schedule, Ladder.of_section(0, tables.sections[0].top))
+}
+
+test "one section's climb is the cheapest of all its tracks" (seed: u32, pick: u16) {
+  study = random_study(seed, 2, 6, 4)
+  top = Tables(study).sections[1].top
+  others = every_track(study, study.sections[1]).filter(track => track[5] <= top)
+  other = others[Int(pick) % others.size]
+  var least = F64.infinity()
+  for track in every_track(study, study.sections[0]) {
+    least = min(least, model_cost(study, [track, other]))
+  }
+
+  if climb_first_section(study, [List.filled(6, 0), other]) is some(climbed) {
+    expect check_schedule(study, climbed) and climbed[1] == other
+    expect least.is_finite() and is_about(model_cost(study, climbed), least)
+  } else {
+    expect least == F64.infinity()
+  }
+}
+
+test "a raise that only the limit needs comes as late as it can" {
+  study = Study {
+    ..sample_study(),
+    sea_rise_cm_per_year: 10.0,
+    discount_rate_percent: 5.0,
+    flood_damage: 0.0,
+    max_flood_probability: 0.003,
+    sections: [sample_section("North")],
+  }
+
+  expect climb_first_section(study, [[0, 0, 0, 0, 0, 0]]) == [[0, 0, 0, 1, 1, 1]]
+}
+
+test "a section moves its raise up to share another's setup" {
+  study = Study {
+    ..sample_study(),
+    sea_rise_cm_per_year: 10.0,
+    discount_rate_percent: 5.0,
+    flood_damage: 0.0,
+    max_flood_probability: 0.003,
+  }
+
+  south: Track = [0, 1, 1, 1, 1, 1]
+  expect climb_first_section(study, [[0, 0, 0, 0, 0, 0], south]) == [south, south]
+}
+
+test "a minimum gap longer than the study leaves room for one raise" {
+  study = Study {
+    ..sample_study(),
+    sea_rise_cm_per_year: 19.0,
+    discount_rate_percent: 500.0,
+    min_years_between_raises: Int.max_value(),
+    sections: [sample_section("North")],
+  }
+
+  expect climb_first_section(study, [[0, 0, 0, 0, 0, 0]]) == [[0, 2, 2, 2, 2, 2]]
+}
