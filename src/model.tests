@@ -60,3 +60,21 @@ pub fn every_track(study: Study, section: Section) -> List<List<Size>> {
 
   tracks
 }
+
+// Returns the least cost of any schedule, by trying them all.
+pub fn least_cost(study: Study) -> F64 {
+  choices = study.sections.map(section => every_track(study, section))
+  var combinations = 1, least = F64.infinity()
+  for tracks in choices { combinations *= tracks.size }
+  for combination in 0..combinations {
+    var schedule = List<List<Size>>(), rest = combination
+    for tracks in choices {
+      schedule.push(tracks[rest % tracks.size])
+      rest /= tracks.size
+    }
+
+    least = min(least, model_cost(study, schedule))
+  }
+
+  least
+}

@@ -1,7 +1,7 @@
 // The flood risk that a schedule leaves in each year, and whether that's acceptable.
 import ./curve { Probability }
 import ./schedule { Schedule }
-import ./study { Study }
+import ./study { Section, Study }
 
 pub data YearRisk { weakest: Size, probability: Probability }
 
@@ -9,8 +9,7 @@ pub data YearRisk { weakest: Size, probability: Probability }
 pub data Period { first: Size, last: Size, weakest: Size }
 
 pub fn section_probability(study: Study, schedule: Schedule, at: Size, year: Size) -> Probability {
-  section = study.sections[at]
-  study.failure_probability(section, study.height_after(section, schedule[at][year]), year)
+  study.probability_after(study.sections[at], schedule[at][year], year)
 }
 
 // The weakest section sets the ring's risk. In a tie, it's the first one in the study.
@@ -54,6 +53,51 @@ pub fn is_acceptable(study: Study, schedule: Schedule) -> Bool {
 
   for year in 0..study.year_count() {
     if risk_in(study, schedule, year).breaks_limit(study) { return false }
+  }
+
+  true
+}
+
+// This is the limit, except in a year when the caps put it out of reach. The ring then has to be as
+// safe as the caps allow.
+pub fn allowed_probability(study: Study, year: Size) -> Probability {
+  claim every section in study.sections { probability_at_cap(study, section, year) <= result }
+  claim result == study.max_flood_probability
+    or any section in study.sections { probability_at_cap(study, section, year) == result }
+  claim result >= study.max_flood_probability
+
+  var allowed: Probability = study.max_flood_probability
+  for section in study.sections {
+    lowest = probability_at_cap(study, section, year)
+    if lowest > allowed { allowed = lowest }
+  }
+
+  allowed
+}
+
+pub fn probability_at_cap(study: Study, section: Section, year: Size) -> Probability {
+  study.probability_after(section, study.steps_to_cap(section), year)
+}
+
+pub fn allowed_probabilities(study: Study) -> List<F64> {
+  List.filled_by(study.year_count(), year => allowed_probability(study, year))
+}
+
+pub spec fn is_safe_enough(study: Study, schedule: Schedule) -> Bool {
+  every year in 0..study.year_count() {
+    every at in 0..study.sections.size {
+      section_probability(study, schedule, at, year) <= allowed_probability(study, year)
+    }
+  }
+}
+
+pub fn check_safety(study: Study, schedule: Schedule) -> Bool {
+  claim result == is_safe_enough(study, schedule)
+
+  for year in 0..study.year_count() {
+    if risk_in(study, schedule, year).probability > allowed_probability(study, year) {
+      return false
+    }
   }
 
   true

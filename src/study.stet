@@ -82,6 +82,10 @@ pub fn Study.failure_probability(
   probability_at(section.failure_curve, F64(height_cm) - @sea_rise_cm_per_year * F64(year))
 }
 
+pub fn Study.probability_after(self, section: Section, steps: Size, year: Size) -> Probability {
+  @failure_probability(section, @height_after(section, steps), year)
+}
+
 // Returns what a flood would cost in a year, before discounting.
 pub fn Study.damage_in(self, year: Size) -> F64 {
   @flood_damage * compounded(@economic_growth_percent, year)

@@ -1,5 +1,6 @@
 // The numbers that the search needs again and again, worked out once.
-import ./schedule { Schedule, is_raised_in, steps_before }
+import ./risk { allowed_probabilities, is_safe_enough, probability_at_cap }
+import ./schedule { Schedule, is_buildable, is_raised_in, steps_before }
 import ./study { Section, Study }
 
 pub data SectionTable {
@@ -18,7 +19,7 @@ pub data Tables {
 
 pub fn Tables.new(study: Study) -> Tables {
   years = study.year_count()
-  allowed = List.filled_by(years, year => allowed_probability(study, year))
+  allowed = allowed_probabilities(study)
   Tables {
     study,
     discount: List.filled_by(years, year => study.discount(year)),
@@ -28,32 +29,34 @@ pub fn Tables.new(study: Study) -> Tables {
   }
 }
 
-// This is the limit, except in a year when the caps put it out of reach. The ring then has to be as
-// safe as the caps allow.
-pub fn allowed_probability(study: Study, year: Size) -> F64 {
-  var allowed: F64 = study.max_flood_probability
-  for section in study.sections {
-    lowest = probability_after(study, section, study.steps_to_cap(section), year)
-    if lowest > allowed { allowed = lowest }
-  }
+// Returns the schedule that raises every section at once, as high as could be worthwhile.
+pub fn highest_schedule(study: Study) -> Schedule {
+  claim is_buildable(study, result)
+  claim is_safe_enough(study, result)
 
-  allowed
+  allowed = allowed_probabilities(study)
+  study.sections.map(section => List.filled(study.year_count(), top_steps(study, section, allowed)))
 }
 
-fn probability_after(study: Study, section: Section, steps: Size, year: Size) -> F64 {
-  study.failure_probability(section, study.height_after(section, steps), year)
+fn top_steps(study: Study, section: Section, allowed: [F64]) -> Size {
+  claim result <= study.steps_to_cap(section)
+  claim result == study.steps_to_cap(section) or every year in 0..allowed.size {
+    study.probability_after(section, result, year) <= allowed[year]
+  }
+
+  for steps in 0..study.steps_to_cap(section) {
+    if is_high_enough(study, section, steps, allowed) { return steps }
+  }
+
+  study.steps_to_cap(section)
 }
 
 fn section_table(study: Study, section: Section, allowed: [F64]) -> SectionTable {
-  var top: Size = 0
-  while top < study.steps_to_cap(section) and not is_high_enough(study, section, top, allowed) {
-    top += 1
-  }
-
+  top = top_steps(study, section, allowed)
   SectionTable {
     top,
     probability: List.filled_by(top + 1, steps => {
-      List.filled_by(allowed.size, year => probability_after(study, section, steps, year))
+      List.filled_by(allowed.size, year => study.probability_after(section, steps, year))
     }),
     cost_factor: List.filled_by(top + 1, steps => {
       section.cost_factor(study.height_after(section, steps))
@@ -68,12 +71,11 @@ fn is_high_enough(study: Study, section: Section, steps: Size, allowed: [F64]) -
   step_cost = section.cost_per_cm * F64(study.step_cm)
   var preventable = 0.0
   for year in reverse 0..allowed.size {
-    probability = probability_after(study, section, steps, year)
-    lowest = probability_after(study, section, study.steps_to_cap(section), year)
+    probability = study.probability_after(section, steps, year)
+    lowest = probability_at_cap(study, section, year)
     preventable += (probability - lowest) * study.damage_in(year) * study.discount(year)
-    if probability > allowed[year] or preventable > step_cost * study.discount(year) {
-      return false
-    }
+    if not (probability <= allowed[year]) { return false }
+    if preventable > step_cost * study.discount(year) { return false }
   }
 
   true
