@@ -1,0 +1,161 @@
+// The report that the analyst reads.
+import unicode
+import ./calendar { Raise, capped_sections, construction, final_height, raises, works_cost }
+import ./curve { Probability }
+import ./risk {
+  YearRisk, is_acceptable, keeps_limit, periods, probability_at_cap, total_expected_damage,
+  yearly_risks,
+}
+import ./schedule { Schedule, is_buildable }
+import ./study { Section, Study }
+
+const longest_odds = 1_000_000_000_000
+
+pub fn report(study: Study, schedule: Schedule) -> Text {
+  proved require is_buildable(study, schedule)
+  claim result.starts_with("Acceptable") == keeps_limit(study, schedule)
+
+  verdict = if is_acceptable(study, schedule) { "Acceptable" } else { "NOT ACCEPTABLE" }
+  "{verdict}: {findings(study, schedule)}"
+}
+
+fn findings(study: Study, schedule: Schedule) -> Text {
+  proved require is_buildable(study, schedule)
+
+  risks = yearly_risks(study, schedule)
+  works = raises(study, schedule)
+  [
+    limit_part(study, risks),
+    cost_part(study, works, risks),
+    calendar_part(study, works),
+    cap_part(study, schedule),
+    weakest_part(study, risks),
+    risk_part(study, risks),
+  ].join("\n")
+}
+
+fn limit_part(study: Study, risks: [YearRisk]) -> Text {
+  limit = "the limit of {odds(study.max_flood_probability)}"
+  first = risks.find_where(risk => risk.breaks_limit(study))
+    else return "the flood probability is within {limit} in every year.\n"
+  years = risks.count(risk => risk.breaks_limit(study)).with_noun("year", "years")
+  "the flood probability is over {limit} in {years}, first in {study.first_year + first}.\n"
+    + study.sections.filter_map(section => low_cap_line(study, section)).join("")
+}
+
+// Points to a cap that puts the limit out of reach, since that's what the analyst has to change.
+fn low_cap_line(study: Study, section: Section) -> Text? {
+  for year in 0..study.year_count() {
+    if probability_at_cap(study, section, year) > study.max_flood_probability {
+      return "Even at its cap, {section.name} is over the limit in {study.first_year + year}.\n"
+    }
+  }
+
+  none
+}
+
+fn cost_part(study: Study, works: [Raise], risks: [YearRisk]) -> Text {
+  built = construction(study, works)
+  damage = total_expected_damage(study, risks)
+  rows: List<List<Text>> = [
+    ["Construction", money(built.cost)],
+    ["Expected flood damage", money(damage)],
+    ["Total", money(built.cost + damage)],
+  ]
+  var text =
+    "Cost, discounted to {study.first_year}\n" + unicode.format_table(rows, [:left, :right])
+  if built.setup_saved > 0.0 {
+    text += "Joint works save {money(built.setup_saved)} in setup.\n"
+  }
+
+  text
+}
+
+fn calendar_part(study: Study, all_works: [Raise]) -> Text {
+  title = "Construction calendar\n"
+  if all_works.is_empty() { return title + "No section is raised.\n" }
+  var rows: List<List<Text>> = [["Year", "Work", "Raise cm", "Height cm", "Cost", "Year's cost"]]
+  for works in all_works.chunks_by(raise => raise.year) {
+    rows.push([
+      "{study.first_year + works[0].year}",
+      if works.size == 1 { "Setup" } else { "Joint setup" },
+      "",
+      "",
+      money(study.setup_cost),
+      money(works_cost(study, works)),
+    ])
+    for raise in works {
+      name = study.sections[raise.section].name
+      height = "{raise.from_cm} -> {raise.to_cm}"
+      rows.push([
+        "",
+        "  {name}",
+        "+{raise.to_cm - raise.from_cm}",
+        height,
+        money(raise.cost(study)),
+      ])
+    }
+  }
+
+  title + unicode.format_table(rows, [:left, :left, :right, :right, :right, :right])
+}
+
+fn cap_part(study: Study, schedule: Schedule) -> Text {
+  title = "Sections that reach their height cap\n"
+  capped = capped_sections(study, schedule)
+  if capped.is_empty() { return title + "None.\n" }
+  var rows: List<List<Text>> = [["Section", "From", "Height cm", "Cap cm"]]
+  for at in capped {
+    section = study.sections[at]
+    since = schedule[at].find(study.steps_to_cap(section)) else panic("a capped section gets there")
+    rows.push([
+      section.name,
+      "{study.first_year + since}",
+      "{final_height(study, schedule, at)}",
+      "{section.max_height_cm}",
+    ])
+  }
+
+  title + unicode.format_table(rows, [:left, :left, :right, :right])
+}
+
+fn weakest_part(study: Study, risks: [YearRisk]) -> Text {
+  var rows: List<List<Text>> = [["Period", "Section", "Highest risk"]]
+  for period in periods(risks) {
+    riskiest = risks[period.first..period.last + 1].max_by(risk => risk.probability)
+      else panic("a period has a year")
+    var years = "{study.first_year + period.first}"
+    if period.last > period.first { years += "-{study.first_year + period.last}" }
+    rows.push([years, study.sections[period.weakest].name, odds(riskiest.probability)])
+  }
+
+  "Weakest section\n" + unicode.format_table(rows, [:left, :left, :right])
+}
+
+fn risk_part(study: Study, risks: [YearRisk]) -> Text {
+  var rows: List<List<Text>> = [["Year", "Flood probability", "Expected damage", "Weakest"]]
+  for year, risk in risks {
+    var row: List<Text> = [
+      "{study.first_year + year}",
+      odds(risk.probability),
+      money(risk.probability * study.damage_in(year)),
+      study.sections[risk.weakest].name,
+    ]
+    if risk.breaks_limit(study) { row.push("OVER LIMIT") }
+    rows.push(row)
+  }
+
+  "Yearly risk\n" + unicode.format_table(rows, [:left, :right, :right, :left])
+}
+
+fn money(amount: F64) -> Text { amount.to_fixed(2).with_commas() }
+
+// Writes a probability as "1 in 2,000", with two decimals if it's likelier than 1 in 100. The
+// number is rounded down, so that a risk never looks smaller than it is.
+fn odds(probability: Probability) -> Text {
+  if probability < 1.0 / F64(longest_odds) { return "under 1 in {longest_odds.with_commas()}" }
+  (places, scale) = if probability > 0.01 { (2, 100.0) } else { (0, 1.0) }
+  nearest = (scale / probability).round()
+  count = if probability > scale / nearest { nearest - 1.0 } else { nearest }
+  "1 in {(count / scale).to_fixed(places).with_commas()}"
+}

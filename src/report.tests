@@ -1,0 +1,68 @@
+import ./samples { sample_study }
+
+test "odds are exact for a round probability, and otherwise never understate it" {
+  expect odds(0.0001) == "1 in 10,000"
+  expect odds(0.00001) == "1 in 100,000"
+  expect odds(0.0010001) == "1 in 999"
+  expect odds(0.01) == "1 in 100"
+  expect odds(0.6) == "1 in 1.66"
+  expect odds(1.0) == "1 in 1.00"
+  expect odds(each(0.0, 1e-300)) == "under 1 in 1,000,000,000,000"
+}
+
+test "a report has the verdict, the costs, the calendar, the caps and the risks" {
+  study = Study { ..sample_study(), flood_damage: 1e6 }
+  expect report(study, [[0, 1, 1, 1, 1, 1], [0, 1, 1, 1, 4, 4]]) == """
+    Acceptable: the flood probability is within the limit of 1 in 1,000 in every year.
+
+    Cost, discounted to 2030
+    Construction             305.00
+    Expected flood damage  1,500.00
+    Total                  1,805.00
+    Joint works save 20.00 in setup.
+
+    Construction calendar
+    Year  Work         Raise cm   Height cm    Cost  Year's cost
+    2031  Joint setup                         20.00       130.00
+            North           +50  500 -> 550   55.00
+            South           +50  500 -> 550   55.00
+    2034  Setup                               20.00       175.00
+            South          +150  550 -> 700  155.00
+
+    Sections that reach their height cap
+    Section  From  Height cm  Cap cm
+    South    2034        700     700
+
+    Weakest section
+    Period     Section  Highest risk
+    2030-2035  North      1 in 1,000
+
+    Yearly risk
+    Year  Flood probability  Expected damage  Weakest
+    2030         1 in 1,000         1,000.00  North
+    2031        1 in 10,000           100.00  North
+    2032        1 in 10,000           100.00  North
+    2033        1 in 10,000           100.00  North
+    2034        1 in 10,000           100.00  North
+    2035        1 in 10,000           100.00  North
+
+    """
+}
+
+test "a report says so if nothing is raised or capped" {
+  text = report(sample_study(), [[0, 0, 0, 0, 0, 0], [0, 0, 0, 0, 0, 0]])
+  expect text.contains("Construction calendar\nNo section is raised.\n")
+  expect text.contains("Sections that reach their height cap\nNone.\n")
+  expect not text.contains("Joint")
+}
+
+test "a report marks each year that's over the limit" {
+  study = Study { ..sample_study(), sea_rise_cm_per_year: 42.0 }
+  lines = report(study, [[4, 4, 4, 4, 4, 4], [4, 4, 4, 4, 4, 4]]).lines()
+  expect lines[0]
+    == "NOT ACCEPTABLE: the flood probability is over the limit of 1 in 1,000 in 1 year, first in 2035."
+  expect lines[1] == "Even at its cap, North is over the limit in 2035."
+  expect lines[2] == "Even at its cap, South is over the limit in 2035."
+  expect lines.filter(line => line.contains("OVER LIMIT"))
+    == ["2035           1 in 630             1.58  North    OVER LIMIT"]
+}
