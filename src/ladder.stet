@@ -1,4 +1,9 @@
 // The choices that one round of dynamic programming has for a group of sections.
+import ./tables { Tables }
+
+// A climb's time grows with the square of its rungs, so a group's ladder skips steps to stay near
+// this many. Each section's own ladder still has every step.
+const group_rungs = 300
 
 // Each rung gives the steps of every member. The first rung is the present heights, and no member
 // is lower on a later rung, so any way up the ladder only ever raises sections.
@@ -7,4 +12,34 @@ pub data Ladder { members: List<Size>, rungs: List<List<Size>> }
 // Returns the ladder with every height of one section.
 pub fn Ladder.of_section(at: Size, top: Size) -> Ladder {
   Ladder { members: [at], rungs: List.filled_by(top + 1, steps => [steps]) }
+}
+
+// Returns the ladder that always raises whichever member is the weakest in `year`. A move along it
+// is a joint work that brings the whole group up to one level of safety.
+pub fn Ladder.weakest_first(tables: Tables, members: [Size], year: Size) -> Ladder {
+  tops: List<Size> = members.map(at => tables.sections[at].top)
+  var ladder = Ladder { members: copy members, rungs: [List.filled(members.size, 0)] }
+  ladder.extend_to(tables, tops, year, tops.sum() / group_rungs + 1)
+  ladder
+}
+
+// Adds a rung for every `stride` steps on the way to `goal`, and one for the goal itself.
+fn Ladder.extend_to(edit self, tables: Tables, goal: [Size], year: Size, stride: Size) {
+  var steps = copy @rungs[@rungs.size - 1]
+  for remaining in reverse 0..goal.sum() - steps.sum() {
+    steps[@weakest_below(tables, steps, goal, year)] += 1
+    if remaining % stride == 0 { @rungs.push(steps) }
+  }
+}
+
+fn Ladder.weakest_below(self, tables: Tables, steps: [Size], goal: [Size], year: Size) -> Size {
+  var weakest: Size? = none, highest = -1.0
+  for member, at in @members {
+    probability = tables.sections[at].probability[steps[member]][year]
+    if steps[member] < goal[member] and probability > highest {
+      (weakest, highest) = (member, probability)
+    }
+  }
+
+  weakest else panic("some member is below the goal")
 }

@@ -29,6 +29,7 @@ pub fn best_schedule(study: Study) -> Schedule {
 fn Search.improve(edit self) {
   loop {
     cost_before = @cost
+    @try_ladder(Ladder.weakest_first(@tables, List.filled_by(@best.size, at => at), 0))
     @replan_sections()
     if not (@cost < cost_before) { return }
   }
