@@ -1,7 +1,8 @@
 import ./model { every_track, model_cost }
 import ./samples { is_about, random_study, sample_section, sample_study }
 import ./schedule { check_schedule }
-import ./study { Study }
+import ./study { Section, Study }
+import ./tables { highest_schedule }
 
 fn climb_first_section(study: Study, schedule: Schedule) -> Schedule? {
   tables = Tables(study)
@@ -62,4 +63,38 @@ test "a minimum gap longer than the study leaves room for one raise" {
   }
 
   expect climb_first_section(study, [[0, 0, 0, 0, 0, 0]]) == [[0, 2, 2, 2, 2, 2]]
+}
+
+test "a group's climb can be built, and beats every other way up its ladder" (
+  seed: u32,
+  pick: u16,
+) {
+  study = random_study(seed, 3, 4, 2)
+  tables = Tables(study)
+  top = tables.sections[1].top
+  others = every_track(study, study.sections[1]).filter(track => track[3] <= top)
+  var schedule = highest_schedule(study)
+  schedule[1] = others[Int(pick) % others.size]
+  ladder = Ladder.through(tables, [2, 0], schedule)
+
+  // The ways up a ladder are the tracks of a section that has a step for each rung.
+  stand_in = Section {
+    ..study.sections[0],
+    height_cm: 0,
+    max_height_cm: (ladder.rungs.size - 1) * 20,
+  }
+
+  var least = F64.infinity()
+  for path in every_track(study, stand_in) {
+    first: Track = path.map(rung => ladder.rungs[rung][1])
+    third: Track = path.map(rung => ladder.rungs[rung][0])
+    least = min(least, model_cost(study, [first, schedule[1], third]))
+  }
+
+  if cheapest_climb(tables, schedule, ladder) is some(climbed) {
+    expect check_schedule(study, climbed)
+    expect least.is_finite() and is_about(model_cost(study, climbed), least)
+  } else {
+    expect least == F64.infinity()
+  }
 }

@@ -1,4 +1,5 @@
 // The choices that one round of dynamic programming has for a group of sections.
+import ./schedule { Schedule }
 import ./tables { Tables }
 
 // A climb's time grows with the square of its rungs, so a group's ladder skips steps to stay near
@@ -20,6 +21,21 @@ pub fn Ladder.weakest_first(tables: Tables, members: [Size], year: Size) -> Ladd
   tops: List<Size> = members.map(at => tables.sections[at].top)
   var ladder = Ladder { members: copy members, rungs: [List.filled(members.size, 0)] }
   ladder.extend_to(tables, tops, year, tops.sum() / group_rungs + 1)
+  ladder
+}
+
+// Returns a ladder like that, which also has a rung for every state that the schedule takes the
+// group through. A climb can then keep some works as they are, and move, split or merge the others.
+pub fn Ladder.through(tables: Tables, members: [Size], schedule: Schedule) -> Ladder {
+  tops: List<Size> = members.map(at => tables.sections[at].top)
+  stride = tops.sum() / group_rungs + 1
+  last_year = tables.study.year_count() - 1
+  var ladder = Ladder { members: copy members, rungs: [List.filled(members.size, 0)] }
+  for year in 0..=last_year {
+    ladder.extend_to(tables, members.map(at => schedule[at][year]), year, stride)
+  }
+
+  ladder.extend_to(tables, tops, last_year, stride)
   ladder
 }
 

@@ -21,3 +21,9 @@ test "a long ladder skips steps, but keeps both ends" {
   rungs = Ladder.weakest_first(Tables(Study { ..uneven_ring(), step_cm: 1 }), [0, 1], 0).rungs
   expect rungs.size == 151 and rungs[0] == [0, 0] and rungs[150] == [200, 100]
 }
+
+test "a ladder through a schedule has a rung for each of its states" {
+  schedule: Schedule = [[0, 2, 2, 2, 2, 2], [0, 0, 0, 0, 1, 1]]
+  expect Ladder.through(Tables(uneven_ring()), [0, 1], schedule).rungs
+    == [[0, 0], [1, 0], [2, 0], [2, 1], [2, 2], [3, 2], [4, 2]]
+}

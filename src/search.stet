@@ -10,6 +10,8 @@ import ./tables { Tables, highest_schedule }
 // A smaller share of the cost than this may be only rounding.
 const least_gain = 1e-12
 
+const attempts = 5
+
 type Search { tables: read Tables, best: Schedule, cost: F64 }
   claim is_buildable(@tables.study, @best)
   claim is_safe_enough(@tables.study, @best)
@@ -21,16 +23,30 @@ pub fn best_schedule(study: Study) -> Schedule {
 
   tables = Tables(study)
   start = highest_schedule(study)
-  var search = Search { tables, cost: tables.cost(start), best: start }
-  search.improve()
+  highest = Search { tables, cost: tables.cost(start), best: start }
+  var search = copy highest
+
+  // Which section is the weakest changes as the sea rises, and a search seldom gets far from its
+  // first ladder. So start from the order of weakness in several years.
+  for attempt in 0..attempts {
+    year = (study.year_count() - 1) * attempt / (attempts - 1)
+    var trial = copy highest
+    trial.try_ladder(Ladder.weakest_first(tables, trial.whole_ring(), year))
+    trial.settle()
+    search.consider(trial.best)
+  }
+
   search.best
 }
 
-fn Search.improve(edit self) {
+fn Search.whole_ring(self) -> List<Size> { List.filled_by(@best.size, at => at) }
+
+// Replans each section and then the whole ring, until neither helps.
+fn Search.settle(edit self) {
   loop {
     cost_before = @cost
-    @try_ladder(Ladder.weakest_first(@tables, List.filled_by(@best.size, at => at), 0))
     @replan_sections()
+    @replan_jointly(@whole_ring())
     if not (@cost < cost_before) { return }
   }
 }
@@ -50,4 +66,10 @@ fn Search.try_ladder(edit self, ladder: Ladder) {
 // Gives each section in turn its best schedule for what the others do.
 fn Search.replan_sections(edit self) {
   for at in 0..@best.size { @try_ladder(Ladder.of_section(at, @tables.sections[at].top)) }
+}
+
+// Raising one section gains nothing while another is as weak, and leaving a joint work costs a new
+// setup. So some improvements only show when several sections move together.
+fn Search.replan_jointly(edit self, members: [Size]) {
+  @try_ladder(Ladder.through(@tables, members, @best))
 }
