@@ -12,30 +12,42 @@ pub fn model_probability(study: Study, section: Section, steps: Int, year: Int) 
   min(logarithm.exp(), 1.0)
 }
 
-// Returns construction plus expected damage, discounted. It's infinite if some year is riskier than
-// both the limit and the ring with every section at its cap.
-pub fn model_cost(study: Study, schedule: [List<Size>]) -> F64 {
-  var total = 0.0, discount = 1.0, damage: F64 = study.flood_damage
-  for year in 0..=study.last_year - study.first_year {
-    var risk = 0.0, lowest_risk = 0.0, has_works = false
-    for at, section in study.sections {
-      steps = schedule[at][year]
-      most_steps = (section.max_height_cm - section.height_cm) / study.step_cm
-      risk = max(risk, model_probability(study, section, steps, year))
-      lowest_risk = max(lowest_risk, model_probability(study, section, most_steps, year))
-      raise_cm = (steps - if year == 0 { 0 } else { schedule[at][year - 1] }) * study.step_cm
-      if raise_cm > 0 {
-        factor = (1.0 + section.cost_growth_percent_per_cm / 100.0).powi(steps * study.step_cm)
-        total += (section.fixed_cost + section.cost_per_cm * F64(raise_cm)) * factor * discount
-        has_works = true
-      }
-    }
+// Returns a year's expected damage. It's infinite if the ring is riskier than both the limit and
+// the ring with every section at its cap.
+fn model_damage(study: Study, steps: [Int], year: Int) -> F64 {
+  var risk = 0.0, lowest_risk = 0.0
+  for at, section in study.sections {
+    most_steps = (section.max_height_cm - section.height_cm) / study.step_cm
+    risk = max(risk, model_probability(study, section, steps[at], year))
+    lowest_risk = max(lowest_risk, model_probability(study, section, most_steps, year))
+  }
 
-    if risk > study.max_flood_probability and risk > lowest_risk { return F64.infinity() }
-    if has_works { total += study.setup_cost * discount }
-    total += risk * damage * discount
-    damage *= 1.0 + study.economic_growth_percent / 100.0
-    discount /= 1.0 + study.discount_rate_percent / 100.0
+  if risk > study.max_flood_probability and risk > lowest_risk { return F64.infinity() }
+  risk * study.flood_damage * (1.0 + study.economic_growth_percent / 100.0).powi(year)
+}
+
+// Returns the cost of a year's works, which is infinite if a section is lowered.
+fn model_works(study: Study, from: [Int], to: [Int]) -> F64 {
+  var total: F64 = if from == to { 0.0 } else { study.setup_cost }
+  for at, section in study.sections {
+    raise_cm = (to[at] - from[at]) * study.step_cm
+    if raise_cm < 0 { return F64.infinity() }
+    if raise_cm == 0 { continue }
+    factor = (1.0 + section.cost_growth_percent_per_cm / 100.0).powi(to[at] * study.step_cm)
+    total += (section.fixed_cost + section.cost_per_cm * F64(raise_cm)) * factor
+  }
+
+  total
+}
+
+// Returns construction plus expected damage, discounted.
+pub fn model_cost(study: Study, schedule: [List<Size>]) -> F64 {
+  var total = 0.0, before = List.filled(schedule.size, 0)
+  for year in 0..=study.last_year - study.first_year {
+    steps: List<Int> = schedule.map(track => track[year])
+    cost = model_works(study, before, steps) + model_damage(study, steps, year)
+    total += cost / (1.0 + study.discount_rate_percent / 100.0).powi(year)
+    before = steps
   }
 
   total
@@ -77,4 +89,31 @@ pub fn least_cost(study: Study) -> F64 {
   }
 
   least
+}
+
+// Returns the least cost when raises needn't be years apart, by dynamic programming over every
+// combination of heights. That reaches much longer studies than `least_cost` does.
+pub fn least_cost_without_gap(study: Study) -> F64 {
+  var states: List<List<Int>> = [[]]
+  for section in study.sections {
+    most_steps = (section.max_height_cm - section.height_cm) / study.step_cm
+    states = states.flat_map(state => List.filled_by(most_steps + 1, steps => state + [steps]))
+  }
+
+  moves = states.map(from => states.map(to => model_works(study, from, to)))
+  var ahead = List.filled(states.size, 0.0)
+  for year in reverse 0..=study.last_year - study.first_year {
+    for at, state in states {
+      ahead[at] =
+        model_damage(study, state, year) + ahead[at] / (1.0 + study.discount_rate_percent / 100.0)
+    }
+
+    ahead = moves.map(costs => {
+      var least = F64.infinity()
+      for to, cost in costs { least = min(least, cost + ahead[to]) }
+      least
+    })
+  }
+
+  ahead[0]
 }

@@ -36,6 +36,7 @@ pub fn best_schedule(study: Study) -> Schedule {
     search.consider(trial.best)
   }
 
+  search.polish()
   search.best
 }
 
@@ -47,6 +48,21 @@ fn Search.settle(edit self) {
     cost_before = @cost
     @replan_sections()
     @replan_jointly(@whole_ring())
+    if not (@cost < cost_before) { return }
+  }
+}
+
+// Also tries joint works of every pair of sections, and of all but one. Those are many, so they're
+// kept for the best attempt.
+fn Search.polish(edit self) {
+  loop {
+    cost_before = @cost
+    for at in 0..@best.size {
+      for partner in 0..at { @replan_jointly([partner, at]) }
+      if @best.size > 3 { @replan_jointly(@whole_ring().filter(other => other != at)) }
+    }
+
+    @settle()
     if not (@cost < cost_before) { return }
   }
 }

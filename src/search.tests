@@ -1,4 +1,4 @@
-import ./model { every_track, least_cost, model_cost }
+import ./model { every_track, least_cost, least_cost_without_gap, model_cost }
 import ./risk { is_acceptable }
 import ./samples { is_about, random_study }
 
@@ -28,4 +28,26 @@ test "the schedule is acceptable if any schedule is" (seed: u32) {
   })
 
   expect is_acceptable(study, best_schedule(study)) == is_possible
+}
+
+// The search isn't sure to find the cheapest schedule, so these two tests hold it to fixed studies.
+test "these small rings get the cheapest schedule that there is" {
+  for seed in 0..40 {
+    for study in [random_study(u32(seed), 2, 5, 3), random_study(u32(seed), 3, 4, 2)] {
+      expect is_about(model_cost(study, best_schedule(study)), least_cost(study))
+    }
+  }
+}
+
+fn long_study(seed: u32, section_count: Size, most_steps: Size) -> Study {
+  Study { ..random_study(seed, section_count, 20, most_steps), min_years_between_raises: 1 }
+}
+
+// Seed 25 with three sections is one that needs joint works by a pair.
+test "these rings get the cheapest schedule for twenty years" {
+  for seed in u32(0)..30 {
+    for study in [long_study(seed, 2, 12), long_study(seed, 3, 6), long_study(seed, 4, 3)] {
+      expect is_about(model_cost(study, best_schedule(study)), least_cost_without_gap(study))
+    }
+  }
 }
