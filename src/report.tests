@@ -1,4 +1,6 @@
-import ./samples { sample_study }
+import ./model { model_cost }
+import ./samples { random_study, sample_study }
+import ./search { best_schedule }
 
 test "odds are exact for a round probability, and otherwise never understate it" {
   expect odds(0.0001) == "1 in 10,000"
@@ -65,4 +67,51 @@ test "a report marks each year that's over the limit" {
   expect lines[2] == "Even at its cap, South is over the limit in 2035."
   expect lines.filter(line => line.contains("OVER LIMIT"))
     == ["2035           1 in 630             1.58  North    OVER LIMIT"]
+}
+
+fn lines_under(text: Str, title: Str) -> List<Str> {
+  part = text.split_text("\n\n").first_where(part => part.starts_with(title)) else panic("no part")
+  copy part.lines()[1..]
+}
+
+test "the printed calendar leads to the printed total, as the model prices it" (seed: u32) {
+  study = random_study(seed, 4, 12, 5)
+  text = report(study, best_schedule(study))
+
+  // A raise reads "Section 2  +40  500 -> 540  12.34", below the line that has its year.
+  var schedule: Schedule = List.filled(4, List.filled(12, 0)), year = 0
+  for line in lines_under(text, "Construction calendar") {
+    words = line.words().list()
+    if words[0].to_int() is some(calendar_year) { year = calendar_year - 2030 }
+    ["Section", number, _, _, "->", height, _] = words else continue
+    at = number.to_int() else panic("a section's number")
+    raised_cm = (height.to_int() else panic("a height")) - study.sections[at].height_cm
+    schedule[at][year..].fill(raised_cm / 20)
+  }
+
+  total = lines_under(text, "Cost")[2].strip_prefix("Total") else panic("the total's line")
+  printed = total.trim().replace(",", "").to_float() else panic("an amount")
+  expect printed.is_near(model_cost(study, schedule), 0.00501)
+}
+
+test "odd studies get a whole report" {
+  base = sample_study()
+  free = Section { ..base.sections[0], cost_per_cm: 0.0, fixed_cost: 0.0 }
+  stuck = Section { ..base.sections[1], max_height_cm: 500 }
+  study = Study {
+    ..base,
+    last_year: each(2030, 2035),
+    sea_rise_cm_per_year: each(-1e308, -30.0, 30.0, 1e308),
+    discount_rate_percent: each(-99.0, 1e300),
+    flood_damage: each(0.0, 1e200),
+    step_cm: each(50, 2_147_483_647),
+    min_years_between_raises: each(0, Int.max_value()),
+    sections: [free, each(base.sections[1], stuck)],
+  }
+
+  text = report(study, best_schedule(study))
+  expect lines_under(text, "Yearly risk").size == study.year_count() + 1
+  expect text.starts_with("Acceptable") == not text.contains("OVER LIMIT")
+  expect text.starts_with("Acceptable") == not text.contains("Even at its cap")
+  expect not text.contains("NaN") and not text.lower_ascii().contains("inf")
 }
