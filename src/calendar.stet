@@ -28,6 +28,10 @@ spec fn is_scheduled(study: Study, schedule: Schedule, raise: Raise) -> Bool {
     and raise.to_cm == base + track[raise.year] * study.step_cm
 }
 
+spec fn raise_count(tracks: [List<Size>], year: Int) -> Int {
+  tracks.count(track => rises_in(track, year))
+}
+
 spec fn is_in_order(calendar: [Raise]) -> Bool {
   every later in 0..calendar.size {
     every earlier in 0..later {
@@ -49,9 +53,11 @@ proof fn scheduled_may_follow(study: Study, schedule: Schedule, earlier: Raise, 
   claim may_follow(study, earlier, later)
 }
 
-// Lists the raises by year, and within a year in the study's order.
+// Lists all of the schedule's raises by year, and within a year in the study's order.
 pub fn raises(study: Study, schedule: Schedule) -> List<Raise> {
   proved require is_buildable(study, schedule)
+  claim every raise in result { is_scheduled(study, schedule, raise) }
+  claim result.size == range_list(0, study.year_count()).sum(year => raise_count(schedule, year))
   claim every raise in result { is_sound(study, raise) } by {
     scheduled_is_sound(study, schedule, raise)
   }
@@ -66,7 +72,9 @@ pub fn raises(study: Study, schedule: Schedule) -> List<Raise> {
   for year in 0..study.year_count() {
     invariant every raise in found { is_scheduled(study, schedule, raise) and raise.year < year }
     invariant is_in_order(found)
+    invariant found.size == range_list(0, year).sum(past => raise_count(schedule, past))
 
+    spec earlier_count = found.size
     for at, track in schedule {
       invariant every raise in found {
         is_scheduled(study, schedule, raise)
@@ -74,6 +82,7 @@ pub fn raises(study: Study, schedule: Schedule) -> List<Raise> {
       }
 
       invariant is_in_order(found)
+      invariant found.size == earlier_count + raise_count(schedule[..at], year)
 
       if not is_raised_in(track, year) { continue }
       section = study.sections[at]

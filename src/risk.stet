@@ -79,6 +79,14 @@ pub fn probability_at_cap(study: Study, section: Section, year: Size) -> Probabi
   study.probability_after(section, study.steps_to_cap(section), year)
 }
 
+pub spec fn caps_keep_limit(study: Study) -> Bool {
+  every year in 0..study.year_count() {
+    every section in study.sections {
+      probability_at_cap(study, section, year) <= study.max_flood_probability
+    }
+  }
+}
+
 pub fn allowed_probabilities(study: Study) -> List<F64> {
   List.filled_by(study.year_count(), year => allowed_probability(study, year))
 }

@@ -2,7 +2,7 @@
 // `Search.consider` decides, so the rules hold whatever a move does.
 import ./climb { cheapest_climb }
 import ./ladder { Ladder }
-import ./risk { is_safe_enough, check_safety }
+import ./risk { caps_keep_limit, check_safety, is_safe_enough, keeps_limit }
 import ./schedule { Schedule, check_schedule, is_buildable }
 import ./study { Study }
 import ./tables { Tables, highest_schedule }
@@ -20,6 +20,9 @@ type Search { tables: read Tables, best: Schedule, cost: F64 }
 pub fn best_schedule(study: Study) -> Schedule {
   claim is_buildable(study, result)
   claim is_safe_enough(study, result)
+
+  // Saving money never costs a limit that raising every section to its cap would have kept.
+  claim if caps_keep_limit(study) { keeps_limit(study, result) }
 
   tables = Tables(study)
   start = highest_schedule(study)
