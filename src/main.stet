@@ -37,7 +37,8 @@ fn main() -> u8 {
   ring = study.read(source) catch problem {
     return match problem {
       :malformed(e) => stop(:bad_input, "{e}")
-      :amounts_too_large => stop(:bad_input, "the costs or the damage grow too large to work with")
+      :amounts_too_large =>
+        stop(:bad_input, "the amounts grow too large: check the rates, the years and the caps")
     }
   }
 

@@ -49,7 +49,7 @@ test "a study that can't be used prints only the reason, and the exit code is 2"
       == CommandResult { exit_code: 2, stderr: "dike: \"first_year\": is needed\n" }
     expect run_command("-", input: json.encode(huge)) == CommandResult {
       exit_code: 2,
-      stderr: "dike: the costs or the damage grow too large to work with\n",
+      stderr: "dike: the amounts grow too large: check the rates, the years and the caps\n",
     }
 
     expect run_command("").exit_code == 2
