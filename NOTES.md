@@ -19,3 +19,16 @@
 5. The ring's risk in a year is that of its weakest section, and that's the section that is named.
 6. Every section that reaches its cap is named, and no other.
 7. The total is construction plus expected damage, discounted, and joint works pay for setup once.
+
+## Other rules that a user would notice
+- A raise protects from the start of its year, and can come in the first year. Raises made before
+  the study don't count toward the minimum gap, and a section is raised at most once in a year.
+- A probability that equals the limit is acceptable. There's no tolerance, so one that's over only
+  by rounding counts as over.
+- Odds such as "1 in 2,000" are rounded down, so that a risk never looks smaller than it is.
+- If sections tie for weakest, the first one in the study is named.
+- A section that starts at its cap is named as capped from the first year.
+- Only the report's cost summary is discounted. The calendar and the yearly damage aren't.
+- Sea rise, growth and the discount rate may be negative. Years run from 0 to 9999.
+- A study is refused for an unknown field, for two names that differ only in case or outer spaces,
+  for a curve on which a higher dike is likelier to fail, or for amounts that could overflow.
