@@ -81,7 +81,7 @@ Dynamic programming gives one section its cheapest schedule while the others kee
 method tries joint works for the whole ring, for each pair of sections and for all but one, and the
 search ends when nothing helps. **It may miss the very cheapest schedule.** In a trial on 200 made-up
 rings of 2 to 5 sections, over 120 to 150 years and with no minimum gap, it matched an exact solver on
-189, and was at most 0.2% dearer on the rest.
+189, to within rounding, and was at most 0.2% dearer on the rest.
 
 For 300 years in steps of 10 cm, 20 sections take half a second, and 100 take ten seconds.
 

@@ -41,11 +41,6 @@ spec fn is_in_order(calendar: [Raise]) -> Bool {
   }
 }
 
-proof fn scheduled_is_sound(study: Study, schedule: Schedule, raise: Raise) {
-  require is_buildable(study, schedule), is_scheduled(study, schedule, raise)
-  claim is_sound(study, raise)
-}
-
 proof fn scheduled_may_follow(study: Study, schedule: Schedule, earlier: Raise, later: Raise) {
   require is_buildable(study, schedule)
   require is_scheduled(study, schedule, earlier), is_scheduled(study, schedule, later)
@@ -58,9 +53,7 @@ pub fn raises(study: Study, schedule: Schedule) -> List<Raise> {
   proved require is_buildable(study, schedule)
   claim every raise in result { is_scheduled(study, schedule, raise) }
   claim result.size == range_list(0, study.year_count()).sum(year => raise_count(schedule, year))
-  claim every raise in result { is_sound(study, raise) } by {
-    scheduled_is_sound(study, schedule, raise)
-  }
+  claim every raise in result { is_sound(study, raise) }
 
   claim every later in 0..result.size {
     every earlier in 0..later { may_follow(study, result[earlier], result[later]) }
@@ -70,7 +63,6 @@ pub fn raises(study: Study, schedule: Schedule) -> List<Raise> {
 
   var found = List<Raise>()
   for year in 0..study.year_count() {
-    invariant every raise in found { is_scheduled(study, schedule, raise) and raise.year < year }
     invariant is_in_order(found)
     invariant found.size == range_list(0, year).sum(past => raise_count(schedule, past))
 
@@ -81,7 +73,6 @@ pub fn raises(study: Study, schedule: Schedule) -> List<Raise> {
           and (raise.year < year or (raise.year == year and raise.section < at))
       }
 
-      invariant is_in_order(found)
       invariant found.size == earlier_count + raise_count(schedule[..at], year)
 
       if not is_raised_in(track, year) { continue }

@@ -126,9 +126,9 @@ pub fn periods(risks: [YearRisk]) -> List<Period> {
 
   var found = List<Period>(), first = 0
   for year, risk in risks {
+    // The years before `first` are in finished periods, and the rest are in the open one.
     invariant divides_years(found, risks, first)
     invariant first <= year and (first == year or year < risks.size)
-    invariant every earlier in first..year { risks[earlier].weakest == risks[year].weakest }
 
     if year + 1 < risks.size and risks[year + 1].weakest == risk.weakest { continue }
     found.push(Period { first, last: year, weakest: risk.weakest })

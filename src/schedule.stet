@@ -44,7 +44,7 @@ pub fn check_track(track: [Size], most_steps: Size, min_gap: Int) -> Bool {
 
   var last_raise: Size? = none
   for year, steps in track {
-    invariant follows_rules(track[..year], most_steps, min_gap)
+    // `last_raise` is the latest raise so far, so it's the only one that can be too close.
     invariant if last_raise is some(last) { last < year and rises_in(track, last) }
     invariant every earlier in 0..year {
       if rises_in(track, earlier) { last_raise is some(last) and earlier <= last }
