@@ -18,14 +18,28 @@ pub type Curve = List<Point>
 // Between two points, each centimeter cuts the probability by the same factor. The first and last
 // stretches continue past the ends of the curve.
 pub fn probability_at(curve: Curve, height_cm: F64) -> Probability {
-  // Scaling from the point at or below the height makes the answer exact at every point.
-  anchor = curve.find_last_where(point => F64(point.height_cm) <= height_cm) else 0
-  stretch = min(anchor, curve.size - 2)
+  // A dike is never safer than a point above it, or likelier to fail than a point below it.
+  claim every point in curve {
+    if height_cm <= F64(point.height_cm) { result >= point.probability }
+  }
+
+  claim every point in curve {
+    if height_cm >= F64(point.height_cm) { result <= point.probability }
+  }
+
+  at = curve.find_last_where(point => F64(point.height_cm) <= height_cm) else 0
+  anchor = curve[at]
+  if height_cm == F64(anchor.height_cm) { return anchor.probability }
+
+  stretch = min(at, curve.size - 2)
   low = curve[stretch]
   high = curve[stretch + 1]
-  spans = (height_cm - F64(curve[anchor].height_cm)) / F64(high.height_cm - low.height_cm)
-  scaled = curve[anchor].probability * (high.probability / low.probability).pow(spans)
+  spans = (height_cm - F64(anchor.height_cm)) / F64(high.height_cm - low.height_cm)
+  scaled = anchor.probability * (high.probability / low.probability).pow(spans)
 
   // Far enough below the curve, failure is certain.
-  if scaled > 1.0 { 1.0 } else { scaled }
+  if height_cm < F64(anchor.height_cm) { return scaled.clamp(anchor.probability, 1.0) }
+
+  // Rounding can take `scaled` a little past the next point, where a higher dike would look weaker.
+  scaled.clamp(curve.get(at + 1)?.probability else 0.0, anchor.probability)
 }

@@ -1,3 +1,4 @@
+import random
 import ./samples { is_about }
 
 // A factor of 10 for each 50 cm at first, and then for each 100 cm.
@@ -37,4 +38,58 @@ test "a higher dike is never likelier to fail" {
     lower = probability_at(bent_curve(), F64(millimeters) / 10.0)
     expect probability_at(bent_curve(), F64(millimeters + 1) / 10.0) <= lower
   }
+}
+
+// Makes a curve of two to five points. A stretch may be very short or very long, and flat, flat but
+// for the last few bits, as steep as a float allows, or ordinary.
+fn random_curve(edit rng: random.Rng) -> Curve {
+  var points = List<Point>(), height_cm = rng.below(800) - 300
+  var probability = F64(0.1).pow(6.0 * rng.float())
+  for _ in 0..2 + rng.below(4) {
+    points.push(Point { height_cm, probability })
+    height_cm += 1 + rng.below([3, 100, 1000, 100_000_000][rng.below(4)])
+    lower = match rng.below(5) {
+      0 => probability
+      1 => probability - probability * 1e-15 * rng.float()
+      2 => probability * F64(0.1).pow(330.0 * rng.float())
+      else => min((probability * rng.float()).round_to(8), probability)  // as someone would type it
+    }
+
+    probability = max(lower, F64(0.0).nextafter(1.0))
+  }
+
+  points
+}
+
+// Rounding is likeliest to break the order where two stretches meet, so most heights are there.
+fn heights_to_try(edit rng: random.Rng, curve: Curve) -> List<F64> {
+  var heights: List<F64> = [-F64.infinity(), -1e300, 1e300, F64.infinity()]
+  for point in curve {
+    height = F64(point.height_cm)
+    heights.extend([height.nextafter(-1e300), height, height.nextafter(1e300)])
+    for offset in [1.0, 2.0, rng.float(), 100.0 * rng.float(), 1e9 * rng.float()] {
+      heights.extend([height - offset, height + offset])
+    }
+  }
+
+  heights.sorted_by(height => height)
+}
+
+test "on any curve, a higher dike is never likelier to fail" (seed: u32) {
+  var rng = random.new(seed)
+  for _ in 0..50 {
+    curve = random_curve(edit rng)
+    heights = heights_to_try(edit rng, curve)
+    for at in 1..heights.size {
+      expect probability_at(curve, heights[at]) <= probability_at(curve, heights[at - 1])
+    }
+  }
+}
+
+test "rounding doesn't make a dike safer just below a point than at it" {
+  curve: Curve = [
+    Point { height_cm: 0, probability: 0.0013 },
+    Point { height_cm: 100, probability: 0.0007 },
+  ]
+  expect probability_at(curve, F64(100.0).nextafter(0.0)) == 0.0007
 }
