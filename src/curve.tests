@@ -1,5 +1,5 @@
 import random
-import ./samples { is_about }
+import ./samples { is_about, random_curve }
 
 // A factor of 10 for each 50 cm at first, and then for each 100 cm.
 fn bent_curve() -> Curve {
@@ -38,27 +38,6 @@ test "a higher dike is never likelier to fail" {
     lower = probability_at(bent_curve(), F64(millimeters) / 10.0)
     expect probability_at(bent_curve(), F64(millimeters + 1) / 10.0) <= lower
   }
-}
-
-// Makes a curve of two to five points. A stretch may be very short or very long, and flat, flat but
-// for the last few bits, as steep as a float allows, or ordinary.
-fn random_curve(edit rng: random.Rng) -> Curve {
-  var points = List<Point>(), height_cm = rng.below(800) - 300
-  var probability = F64(0.1).pow(6.0 * rng.float())
-  for _ in 0..2 + rng.below(4) {
-    points.push(Point { height_cm, probability })
-    height_cm += 1 + rng.below([3, 100, 1000, 100_000_000][rng.below(4)])
-    lower = match rng.below(5) {
-      0 => probability
-      1 => probability - probability * 1e-15 * rng.float()
-      2 => probability * F64(0.1).pow(330.0 * rng.float())
-      else => min((probability * rng.float()).round_to(8), probability)  // as someone would type it
-    }
-
-    probability = max(lower, F64(0.0).nextafter(1.0))
-  }
-
-  points
 }
 
 // Rounding is likeliest to break the order where two stretches meet, so most heights are there.

@@ -1,6 +1,6 @@
 // The flood risk that a schedule leaves in each year, and whether that's acceptable.
 import ./curve { Probability }
-import ./schedule { Schedule }
+import ./schedule { Schedule, is_buildable }
 import ./study { Section, Study }
 
 pub data YearRisk { weakest: Size, probability: Probability }
@@ -84,6 +84,24 @@ pub spec fn caps_keep_limit(study: Study) -> Bool {
     every section in study.sections {
       probability_at_cap(study, section, year) <= study.max_flood_probability
     }
+  }
+}
+
+// No section is safer below its cap than at it. Between two points of a curve that rests on how
+// `pow` rounds, which the prover can't follow, so it's tested.
+pub spec fn caps_are_safest(study: Study) -> Bool {
+  every year in 0..study.year_count() {
+    every section in study.sections {
+      every steps in 0..=study.steps_to_cap(section) {
+        probability_at_cap(study, section, year) <= study.probability_after(section, steps, year)
+      }
+    }
+  }
+}
+
+pub spec fn can_keep_limit(study: Study) -> Bool {
+  any schedule: Schedule {
+    is_buildable(study, schedule) and keeps_limit(study, schedule)
   }
 }
 

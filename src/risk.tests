@@ -1,4 +1,5 @@
-import ./samples { is_about, sample_study }
+import random
+import ./samples { is_about, random_curve, sample_section, sample_study }
 
 // North is raised first, and South overtakes it two years later.
 fn leapfrog() -> Schedule { [[0, 1, 1, 1, 1, 1], [0, 0, 0, 2, 2, 2]] }
@@ -36,4 +37,28 @@ test "expected damage grows with the economy, and is discounted" {
   expect is_about(total_expected_damage(flat, yearly_risks(flat, leapfrog())), 3.3)
   study = Study { ..flat, economic_growth_percent: 50.0, discount_rate_percent: 100.0 }
   expect is_about(expected_damage(study, 2, 0.001), 0.5625)
+}
+
+// This is `caps_are_safest`, which the proof that a reachable limit is kept takes as given.
+test "on any curve and in any sea, each step leaves a section at least as safe" (seed: u32) {
+  var rng = random.new(seed)
+  for step_cm in [1, 10, 1_000_000] {
+    for sea_rise_cm_per_year in [0.0, 1e-14, 0.1, -0.7, 1e9 * rng.float(), 1e16, -1e16, 1e308] {
+      failure_curve = random_curve(edit rng)
+      point = failure_curve[rng.below(failure_curve.size)]
+      section = Section {
+        ..sample_section("North"),
+        height_cm: point.height_cm - 10 * step_cm,
+        max_height_cm: point.height_cm + 10 * step_cm,
+        failure_curve,
+      }
+
+      study = Study { ..sample_study(), sea_rise_cm_per_year, step_cm, sections: [section] }
+      for year in 0..6 {
+        by_steps = List.filled_by(21, steps => study.probability_after(section, steps, year))
+        for steps in 1..=20 { expect by_steps[steps] <= by_steps[steps - 1] }
+        expect probability_at_cap(study, section, year) == by_steps[20]
+      }
+    }
+  }
 }

@@ -1,6 +1,6 @@
 // Studies for the tests of every module.
 import random
-import ./curve { Point }
+import ./curve { Curve, Point }
 import ./study { Section, Study }
 
 // A section at 500 cm that fails once in 1,000 years, and ten times less often for each 50 cm more.
@@ -41,6 +41,27 @@ pub fn is_about(actual: F64, expected: F64) -> Bool {
 }
 
 fn draw(edit rng: random.Rng, low: F64, high: F64) -> F64 { low + rng.float() * (high - low) }
+
+// Makes a curve of two to five points. A stretch may be very short or very long, and flat, flat but
+// for the last few bits, as steep as a float allows, or ordinary.
+pub fn random_curve(edit rng: random.Rng) -> Curve {
+  var points = List<Point>(), height_cm = rng.below(800) - 300
+  var probability = F64(0.1).pow(6.0 * rng.float())
+  for _ in 0..2 + rng.below(4) {
+    points.push(Point { height_cm, probability })
+    height_cm += 1 + rng.below([3, 100, 1000, 100_000_000][rng.below(4)])
+    lower = match rng.below(5) {
+      0 => probability
+      1 => probability - probability * 1e-15 * rng.float()
+      2 => probability * F64(0.1).pow(330.0 * rng.float())
+      else => min((probability * rng.float()).round_to(8), probability)  // as someone would type it
+    }
+
+    probability = max(lower, F64(0.0).nextafter(1.0))
+  }
+
+  points
+}
 
 // Makes a study in which raising is often worthwhile, and the limit is sometimes out of reach.
 pub fn random_study(seed: u32, section_count: Size, years: Size, most_steps: Size) -> Study {

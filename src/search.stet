@@ -2,7 +2,9 @@
 // `Search.consider` decides, so the rules hold whatever a move does.
 import ./climb { cheapest_climb }
 import ./ladder { Ladder }
-import ./risk { caps_keep_limit, check_safety, is_safe_enough, keeps_limit }
+import ./risk {
+  can_keep_limit, caps_are_safest, caps_keep_limit, check_safety, is_safe_enough, keeps_limit,
+}
 import ./schedule { Schedule, check_schedule, is_buildable }
 import ./study { Study }
 import ./tables { Tables, highest_schedule }
@@ -23,6 +25,9 @@ pub fn best_schedule(study: Study) -> Schedule {
 
   // Saving money never costs a limit that raising every section to its cap would have kept.
   claim if caps_keep_limit(study) { keeps_limit(study, result) }
+
+  // If any schedule can keep the limit, this one does, unless a section is safer below its cap.
+  claim if can_keep_limit(study) and caps_are_safest(study) { keeps_limit(study, result) }
 
   tables = Tables(study)
   start = highest_schedule(study)

@@ -1,5 +1,5 @@
 import ./model { every_track, least_cost, least_cost_without_gap, model_cost }
-import ./risk { is_acceptable }
+import ./risk { is_acceptable, yearly_risks }
 import ./samples { is_about, random_study }
 
 test "a ring of one section gets the cheapest schedule that there is" (seed: u32) {
@@ -21,13 +21,26 @@ test "no section could do better by changing only its own schedule" (seed: u32) 
   }
 }
 
-test "the schedule is acceptable if any schedule is" (seed: u32) {
-  study = random_study(seed, 2, 4, 2)
-  is_possible = every_track(study, study.sections[0]).any(north => {
+fn is_any_pair_acceptable(study: Study) -> Bool {
+  every_track(study, study.sections[0]).any(north => {
     every_track(study, study.sections[1]).any(south => is_acceptable(study, [north, south]))
   })
+}
 
-  expect is_acceptable(study, best_schedule(study)) == is_possible
+test "the schedule is acceptable if any schedule is" (seed: u32) {
+  study = random_study(seed, 2, 4, 2)
+  expect is_acceptable(study, best_schedule(study)) == is_any_pair_acceptable(study)
+}
+
+test "the strictest limit that any schedule can keep is kept" (seed: u32) {
+  ring = random_study(seed, 2, 4, 2)
+  at_caps: Schedule = ring.sections.map(section => List.filled(4, ring.steps_to_cap(section)))
+  worst = yearly_risks(ring, at_caps).max_by(risk => risk.probability) else panic("no years")
+  strictest = Study { ..ring, max_flood_probability: worst.probability }
+  expect is_acceptable(strictest, best_schedule(strictest))
+
+  too_strict = Study { ..ring, max_flood_probability: worst.probability.nextafter(0.0) }
+  expect not is_any_pair_acceptable(too_strict)
 }
 
 // The search isn't sure to find the cheapest schedule, so these two tests hold it to fixed studies.

@@ -60,10 +60,18 @@ fn has_distinct_names(sections: [Section]) -> Bool {
   Set.of(sections.map(section => unicode.name_key(section.name))).size == sections.size
 }
 
-pub fn Study.year_count(self) -> Size { @last_year - @first_year + 1 }
+pub fn Study.year_count(self) -> Size {
+  // Every claim about "each year" counts the years by this, so it mustn't leave out the last.
+  claim @first_year + (result - 1) == @last_year
+
+  @last_year - @first_year + 1
+}
 
 // Returns how many whole steps fit between a section's present height and its cap.
 pub fn Study.steps_to_cap(self, section: Section) -> Size {
+  claim section.height_cm + result * @step_cm <= section.max_height_cm
+  claim section.height_cm + (result + 1) * @step_cm > section.max_height_cm
+
   (section.max_height_cm - section.height_cm) / @step_cm
 }
 
