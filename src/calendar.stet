@@ -32,11 +32,13 @@ spec fn raise_count(tracks: [List<Size>], year: Int) -> Int {
   tracks.count(track => rises_in(track, year))
 }
 
-spec fn is_in_order(calendar: [Raise]) -> Bool {
+// The raises go by year, and within a year in the study's order, so none is there twice.
+pub spec fn is_in_order(calendar: [Raise]) -> Bool {
   every later in 0..calendar.size {
     every earlier in 0..later {
-      calendar[earlier].section != calendar[later].section
-        or calendar[earlier].year < calendar[later].year
+      calendar[earlier].year < calendar[later].year
+        or (calendar[earlier].year == calendar[later].year
+          and calendar[earlier].section < calendar[later].section)
     }
   }
 }
@@ -54,6 +56,7 @@ pub fn raises(study: Study, schedule: Schedule) -> List<Raise> {
   claim every raise in result { is_scheduled(study, schedule, raise) }
   claim result.size == range_list(0, study.year_count()).sum(year => raise_count(schedule, year))
   claim every raise in result { is_sound(study, raise) }
+  claim is_in_order(result)
 
   claim every later in 0..result.size {
     every earlier in 0..later { may_follow(study, result[earlier], result[later]) }
@@ -89,6 +92,25 @@ pub fn raises(study: Study, schedule: Schedule) -> List<Raise> {
   found
 }
 
+// Splits a calendar into its works, each of which pays for one setup.
+pub fn works_by_year(calendar: [Raise]) -> List<[Raise]> {
+  proved require is_in_order(calendar)
+
+  // Every raise is in just one work.
+  claim result.flat_map(works => works) == calendar
+
+  // Raises share a setup only if they're in the same year, and no year has two setups.
+  claim every works in result {
+    works.size > 0 and every raise in works { raise.year == works[0].year }
+  }
+
+  claim every later in 0..result.size {
+    every earlier in 0..later { result[earlier][0].year < result[later][0].year }
+  }
+
+  calendar.chunks_by(raise => raise.year)
+}
+
 // Returns the cost of one raise, without the setup cost and before discounting.
 pub fn Raise.cost(self, study: Study) -> F64 {
   study.sections[@section].raise_cost(@from_cm, @to_cm)
@@ -105,8 +127,10 @@ pub fn works_cost(study: Study, works: [Raise]) -> F64 {
 pub data Construction { cost: F64, setup_saved: F64 }
 
 pub fn construction(study: Study, calendar: [Raise]) -> Construction {
+  proved require is_in_order(calendar)
+
   var cost = 0.0, setup_saved = 0.0
-  for works in calendar.chunks_by(raise => raise.year) {
+  for works in works_by_year(calendar) {
     discount = study.discount(works[0].year)
     cost += works_cost(study, works) * discount
     setup_saved += study.setup_cost * discount * F64(works.size - 1)

@@ -1,6 +1,9 @@
 // The report that the analyst reads.
 import unicode
-import ./calendar { Raise, capped_sections, construction, final_height, raises, works_cost }
+import ./calendar {
+  Raise, capped_sections, construction, final_height, is_in_order, raises, works_by_year,
+  works_cost,
+}
 import ./curve { Probability }
 import ./risk {
   YearRisk, is_acceptable, keeps_limit, periods, probability_at_cap, total_expected_damage,
@@ -55,6 +58,8 @@ fn low_cap_line(study: Study, section: Section) -> Text? {
 }
 
 fn cost_part(study: Study, works: [Raise], risks: [YearRisk]) -> Text {
+  proved require is_in_order(works)
+
   built = construction(study, works)
   damage = total_expected_damage(study, risks)
   rows: List<List<Text>> = [
@@ -72,10 +77,12 @@ fn cost_part(study: Study, works: [Raise], risks: [YearRisk]) -> Text {
 }
 
 fn calendar_part(study: Study, all_works: [Raise]) -> Text {
+  proved require is_in_order(all_works)
+
   title = "Construction calendar\n"
   if all_works.is_empty() { return title + "No section is raised.\n" }
   var rows: List<List<Text>> = [["Year", "Work", "Raise cm", "Height cm", "Cost", "Year's cost"]]
-  for works in all_works.chunks_by(raise => raise.year) {
+  for works in works_by_year(all_works) {
     rows.push([
       "{study.first_year + works[0].year}",
       if works.size == 1 { "Setup" } else { "Joint setup" },
