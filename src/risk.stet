@@ -20,6 +20,10 @@ pub fn risk_in(study: Study, schedule: Schedule, year: Size) -> YearRisk {
     section_probability(study, schedule, at, year) <= result.probability
   }
 
+  claim every at in 0..result.weakest {
+    section_probability(study, schedule, at, year) < result.probability
+  }
+
   var risk = YearRisk { weakest: 0, probability: section_probability(study, schedule, 0, year) }
   for at in 1..study.sections.size {
     probability = section_probability(study, schedule, at, year)
@@ -141,6 +145,9 @@ spec fn divides_years(found: [Period], risks: [YearRisk], end: Int) -> Bool {
 
 pub fn periods(risks: [YearRisk]) -> List<Period> {
   claim divides_years(result, risks, risks.size)
+
+  // A period ends only when another section becomes the weakest.
+  claim every at in 1..result.size { result[at - 1].weakest != result[at].weakest }
 
   var found = List<Period>(), first = 0
   for year, risk in risks {
