@@ -139,21 +139,55 @@ pub fn construction(study: Study, calendar: [Raise]) -> Construction {
   Construction { cost, setup_saved }
 }
 
+spec fn height_in(study: Study, schedule: Schedule, at: Int, year: Int) -> Int {
+  require 0 <= at < study.sections.size, at < schedule.size, 0 <= year < schedule[at].size
+
+  study.sections[at].height_cm + schedule[at][year] * study.step_cm
+}
+
+spec fn is_capped_in(study: Study, schedule: Schedule, at: Int, year: Int) -> Bool {
+  require 0 <= at < study.sections.size, at < schedule.size, 0 <= year < schedule[at].size
+
+  height_in(study, schedule, at, year) + study.step_cm > study.sections[at].max_height_cm
+}
+
 pub fn final_height(study: Study, schedule: Schedule, at: Size) -> Int {
+  claim result == height_in(study, schedule, at, study.last_year - study.first_year)
+
   study.height_after(study.sections[at], schedule[at][study.year_count() - 1])
 }
 
 // Lists the sections that end so high that one more step would pass their cap.
 pub fn capped_sections(study: Study, schedule: Schedule) -> List<Size> {
+  proved require is_buildable(study, schedule)
   claim every at in 0..study.sections.size {
-    result.has(at)
-      == (final_height(study, schedule, at) + study.step_cm > study.sections[at].max_height_cm)
+    result.has(at) == is_capped_in(study, schedule, at, study.year_count() - 1)
   }
+
+  // They're in the study's order, and none is there twice.
+  claim every place in 1..result.size { result[place - 1] < result[place] }
 
   var capped = List<Size>()
   for at, section in study.sections {
+    invariant every done in capped {
+      done < at
+        and schedule[done][study.year_count() - 1] >= study.steps_to_cap(study.sections[done])
+    }
+
     if schedule[at][study.year_count() - 1] >= study.steps_to_cap(section) { capped.push(at) }
   }
 
   capped
+}
+
+// Returns the year from which a capped section has no room for another step.
+pub fn capped_since(study: Study, schedule: Schedule, at: Size) -> Size {
+  proved require is_buildable(study, schedule)
+  claim result < study.year_count()
+  claim every year in 0..study.year_count() {
+    (year >= result) == is_capped_in(study, schedule, at, year)
+  }
+
+  schedule[at].find(study.steps_to_cap(study.sections[at]))
+    else panic("a capped section gets there")
 }

@@ -1,8 +1,8 @@
 // The report that the analyst reads.
 import unicode
 import ./calendar {
-  Raise, capped_sections, construction, final_height, is_in_order, raises, works_by_year,
-  works_cost,
+  Raise, capped_sections, capped_since, construction, final_height, is_in_order, raises,
+  works_by_year, works_cost,
 }
 import ./curve { Probability }
 import ./risk {
@@ -108,16 +108,17 @@ fn calendar_part(study: Study, all_works: [Raise]) -> Text {
 }
 
 fn cap_part(study: Study, schedule: Schedule) -> Text {
+  proved require is_buildable(study, schedule)
+
   title = "Sections that reach their height cap\n"
   capped = capped_sections(study, schedule)
   if capped.is_empty() { return title + "None.\n" }
   var rows: List<List<Text>> = [["Section", "From", "Height cm", "Cap cm"]]
   for at in capped {
     section = study.sections[at]
-    since = schedule[at].find(study.steps_to_cap(section)) else panic("a capped section gets there")
     rows.push([
       section.name,
-      "{study.first_year + since}",
+      "{study.first_year + capped_since(study, schedule, at)}",
       "{final_height(study, schedule, at)}",
       "{section.max_height_cm}",
     ])
