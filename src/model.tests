@@ -12,6 +12,17 @@ pub fn model_probability(study: Study, section: Section, steps: Int, year: Int) 
   min(logarithm.exp(), 1.0)
 }
 
+// Returns the first of the sections that are likeliest to fail in a year, and its probability.
+pub fn model_weakest(study: Study, schedule: [List<Size>], year: Int) -> (Int, F64) {
+  var weakest = (0, -1.0)
+  for at, section in study.sections {
+    probability = model_probability(study, section, schedule[at][year], year)
+    if probability > weakest.1 { weakest = (at, probability) }
+  }
+
+  weakest
+}
+
 // Returns a year's expected damage. It's infinite if the ring is riskier than both the limit and
 // the ring with every section at its cap.
 fn model_damage(study: Study, steps: [Int], year: Int) -> F64 {

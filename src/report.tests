@@ -1,5 +1,6 @@
-import ./model { model_cost }
-import ./samples { random_study, sample_study }
+import random
+import ./model { model_cost, model_weakest }
+import ./samples { random_schedule, random_study, sample_study }
 import ./search { best_schedule }
 
 test "odds are exact for a round probability, and otherwise never understate it" {
@@ -114,4 +115,72 @@ test "odd studies get a whole report" {
   expect text.starts_with("Acceptable") == not text.contains("OVER LIMIT")
   expect text.starts_with("Acceptable") == not text.contains("Even at its cap")
   expect not text.contains("NaN") and not text.lower_ascii().contains("inf")
+}
+
+// Four sections for twelve years. The last is the second's twin, so they often tie for weakest.
+fn random_plan(seed: u32) -> (Study, Schedule) {
+  var rng = random.new(seed)
+  ring = random_study(seed, 3, 12, 1 + Int(seed) % 5)
+  twin = Section { ..ring.sections[1], name: "A twin" }
+  study = Study { ..ring, sections: ring.sections + [twin] }
+  (study, random_schedule(edit rng, study))
+}
+
+// Splits a part's lines into cells, and leaves out the empty ones.
+fn rows_under(text: Str, title: Str) -> List<List<Text>> {
+  lines_under(text, title).map(line => {
+    line.split_text("  ").filter(cell => not cell.is_blank()).map(cell => "{cell.trim()}")
+  })
+}
+
+fn number_in(cell: Str) -> F64 { cell.replace(",", "").to_float() else panic("not a number") }
+
+// The odds have to be rounded down, with room only for the model's own rounding.
+fn shows_odds(cell: Str, probability: F64) -> Bool {
+  count = number_in(cell.strip_prefix("1 in ") else return false)
+  unit = if probability > 0.01 { 0.01 } else { 1.0 }
+  count * probability <= 1.0 + 1e-12 and (count + unit) * probability >= 1.0 - 1e-12
+}
+
+test "the printed periods are the longest runs of one weakest section" (seed: u32) {
+  (study, schedule) = random_plan(seed)
+  years = List.filled_by(12, year => year)
+  runs = years.chunks_by(year => model_weakest(study, schedule, year).0)
+  rows = rows_under(report(study, schedule), "Weakest section")
+  expect rows.size == runs.size + 1
+  for at, run in runs {
+    (first, last) = (2030 + run[0], 2030 + run[run.size - 1])
+    highest = run.map(year => model_weakest(study, schedule, year).1).max() else panic("no years")
+    [period, name, risk] = rows[at + 1] else panic("a period has three cells")
+    expect period == if first == last { "{first}" } else { "{first}-{last}" }
+    expect name == study.sections[model_weakest(study, schedule, run[0]).0].name
+    expect shows_odds(risk, highest)
+  }
+}
+
+test "each capped section is printed with its year, its height and its cap" (seed: u32) {
+  (study, schedule) = random_plan(seed)
+  var expected: List<List<Text>> = [["Section", "From", "Height cm", "Cap cm"]]
+  for at, section in study.sections {
+    heights = schedule[at].map(steps => section.height_cm + 20 * steps)
+    year = heights.find_where(height => height + 20 > section.max_height_cm) else continue
+    expected.push([section.name, "{2030 + year}", "{heights[year]}", "{section.max_height_cm}"])
+  }
+
+  if expected.size == 1 { expected = [["None."]] }
+  expect rows_under(report(study, schedule), "Sections that reach") == expected
+}
+
+test "the random plans have ties, many periods, caps, joint works and both verdicts" {
+  plans = List.filled_by(40, seed => random_plan(u32(seed)))
+  texts = plans.map(((study, schedule)) => report(study, schedule))
+  expect plans.any(((study, schedule)) => {
+    model_weakest(study, schedule, 5).0 == 1 and schedule[1][5] == schedule[3][5]
+  })
+
+  expect texts.any(text => lines_under(text, "Weakest section").size > 5)
+  expect texts.any(text => lines_under(text, "Sections that reach").size > 3)
+  for words in ["Acceptable", "NOT ACCEPTABLE", "Even at its cap", "None.", "Joint setup"] {
+    expect texts.any(text => text.contains(words))
+  }
 }

@@ -98,3 +98,21 @@ pub fn random_study(seed: u32, section_count: Size, years: Size, most_steps: Siz
     sections,
   }
 }
+
+// Makes a schedule that can be built, with no regard for cost or safety.
+pub fn random_schedule(edit rng: random.Rng, study: Study) -> List<List<Size>> {
+  study.sections.map(section => {
+    most_steps = (section.max_height_cm - section.height_cm) / study.step_cm
+    var track = List<Size>(), steps = 0, first_free_year = 0
+    for year in 0..=study.last_year - study.first_year {
+      if year >= first_free_year and steps < most_steps and rng.below(3) == 0 {
+        steps = min(steps + 1 + rng.below(2), most_steps)
+        first_free_year = year + study.min_years_between_raises
+      }
+
+      track.push(steps)
+    }
+
+    track
+  })
+}
