@@ -37,15 +37,18 @@ fn model_damage(study: Study, steps: [Int], year: Int) -> F64 {
   risk * study.flood_damage * (1.0 + study.economic_growth_percent / 100.0).powi(year)
 }
 
+// Returns the cost of one raise, without the setup cost.
+pub fn model_raise(study: Study, section: Section, from: Int, to: Int) -> F64 {
+  factor = (1.0 + section.cost_growth_percent_per_cm / 100.0).powi(to * study.step_cm)
+  (section.fixed_cost + section.cost_per_cm * F64((to - from) * study.step_cm)) * factor
+}
+
 // Returns the cost of a year's works, which is infinite if a section is lowered.
 fn model_works(study: Study, from: [Int], to: [Int]) -> F64 {
   var total: F64 = if from == to { 0.0 } else { study.setup_cost }
   for at, section in study.sections {
-    raise_cm = (to[at] - from[at]) * study.step_cm
-    if raise_cm < 0 { return F64.infinity() }
-    if raise_cm == 0 { continue }
-    factor = (1.0 + section.cost_growth_percent_per_cm / 100.0).powi(to[at] * study.step_cm)
-    total += (section.fixed_cost + section.cost_per_cm * F64(raise_cm)) * factor
+    if to[at] < from[at] { return F64.infinity() }
+    if to[at] > from[at] { total += model_raise(study, section, from[at], to[at]) }
   }
 
   total

@@ -1,5 +1,5 @@
 import random
-import ./model { model_cost, model_weakest }
+import ./model { model_cost, model_probability, model_raise, model_weakest }
 import ./samples { random_schedule, random_study, sample_study }
 import ./search { best_schedule }
 
@@ -142,6 +142,8 @@ fn shows_odds(cell: Str, probability: F64) -> Bool {
   count * probability <= 1.0 + 1e-12 and (count + unit) * probability >= 1.0 - 1e-12
 }
 
+fn shows_money(cell: Str, amount: F64) -> Bool { number_in(cell).is_near(amount, 0.00501) }
+
 test "the printed periods are the longest runs of one weakest section" (seed: u32) {
   (study, schedule) = random_plan(seed)
   years = List.filled_by(12, year => year)
@@ -169,6 +171,109 @@ test "each capped section is printed with its year, its height and its cap" (see
 
   if expected.size == 1 { expected = [["None."]] }
   expect rows_under(report(study, schedule), "Sections that reach") == expected
+}
+
+test "each year is printed with its weakest section's risk, and marked if it's over" (seed: u32) {
+  (study, schedule) = random_plan(seed)
+  rows = rows_under(report(study, schedule), "Yearly risk")
+  expect rows.size == 13
+  for year, row in rows[1..] {
+    (weakest, probability) = model_weakest(study, schedule, year)
+    growth = (1.0 + study.economic_growth_percent / 100.0).powi(year)
+    expect row[0] == "{2030 + year}" and row[3] == study.sections[weakest].name
+    expect shows_odds(row[1], probability)
+    expect shows_money(row[2], probability * study.flood_damage * growth)
+    expect row[4..].join("")
+      == if probability > study.max_flood_probability { "OVER LIMIT" } else { "" }
+  }
+}
+
+test "the verdict counts the years over the limit, and names each cap that's too low" (seed: u32) {
+  (study, schedule) = random_plan(seed)
+  limit = study.max_flood_probability
+  years = List.filled_by(12, year => year)
+  over = years.filter(year => model_weakest(study, schedule, year).1 > limit)
+  var expected = if over.first() is some(first) {
+    "NOT ACCEPTABLE: the flood probability is over the limit of {odds(limit)}"
+      + " in {over.size.with_noun("year", "years")}, first in {2030 + first}."
+  } else {
+    "Acceptable: the flood probability is within the limit of {odds(limit)} in every year."
+  }
+
+  for section in study.sections {
+    steps = (section.max_height_cm - section.height_cm) / 20
+    first =
+      years.find_where(year => model_probability(study, section, steps, year) > limit) else continue
+    expected += "\nEven at its cap, {section.name} is over the limit in {2030 + first}."
+  }
+
+  expect report(study, schedule).split_text("\n\n")[0] == expected
+}
+
+test "the printed calendar has each raise once, and one setup for each year with works" (
+  seed: u32,
+) {
+  (study, schedule) = random_plan(seed)
+  rows = rows_under(report(study, schedule), "Construction calendar")
+  var next = 1, steps = List.filled(4, 0)
+  for year in 0..12 {
+    raised = [0, 1, 2, 3].filter(at => schedule[at][year] > steps[at])
+    if raised.is_empty() { continue }
+    [printed_year, work, setup, total] = rows[next] else panic("a setup has four cells")
+    expect printed_year == "{2030 + year}" and shows_money(setup, study.setup_cost)
+    expect work == if raised.size > 1 { "Joint setup" } else { "Setup" }
+    next += 1
+
+    var year_cost: F64 = study.setup_cost
+    for at in raised {
+      section = study.sections[at]
+      (from, to) = (section.height_cm + 20 * steps[at], section.height_cm + 20 * schedule[at][year])
+      cost = model_raise(study, section, steps[at], schedule[at][year])
+      expect rows[next][..3].join("|") == "{section.name}|+{to - from}|{from} -> {to}"
+      expect shows_money(rows[next][3], cost)
+      year_cost += cost
+      steps[at] = schedule[at][year]
+      next += 1
+    }
+
+    expect shows_money(total, year_cost)
+  }
+
+  expect rows.size == next
+}
+
+test "the printed costs are the model's, and so is what joint works save" (seed: u32) {
+  (study, schedule) = random_plan(seed)
+  unlimited = Study { ..study, max_flood_probability: 1.0 }
+  harmless = Study { ..unlimited, flood_damage: 0.0 }
+  total = model_cost(unlimited, schedule)
+  built = model_cost(harmless, schedule)
+  rows = rows_under(report(study, schedule), "Cost")
+  expect rows[0][0] == "Construction" and shows_money(rows[0][1], built)
+  expect rows[1][0] == "Expected flood damage" and shows_money(rows[1][1], total - built)
+  expect rows[2][0] == "Total" and shows_money(rows[2][1], total)
+
+  var built_apart = 0.0
+  for at, section in study.sections {
+    built_apart += model_cost(Study { ..harmless, sections: [section] }, [schedule[at]])
+  }
+
+  saving = if rows.size > 3 {
+    rows[3][0].trim_prefix("Joint works save ").trim_suffix(" in setup.")
+  } else {
+    "0"
+  }
+
+  expect shows_money(saving, built_apart - built)
+}
+
+test "odds of 1 in n are exact, and the least bit more risk shows" (seed: u32) {
+  var rng = random.new(seed)
+  for digits in 1..12 {
+    count = 101 + rng.below(Int(10).pow(digits))
+    expect odds(1.0 / F64(count)) == "1 in {count.with_commas()}"
+    expect odds((1.0 / F64(count)).nextafter(1.0)) == "1 in {(count - 1).with_commas()}"
+  }
 }
 
 test "the random plans have ties, many periods, caps, joint works and both verdicts" {
