@@ -119,9 +119,10 @@ fn compounded(percent: F64, times: Int) -> F64 { (1.0 + percent / 100.0).pow(F64
 // No schedule costs more than a flood and a raise from bottom to cap in every year, with or without
 // discounting. While that's finite, so is every sum that the program works out.
 fn Study.cost_ceiling(self) -> F64 {
-  var works: F64 = @setup_cost, ceiling = 0.0
+  var works = 0.0, ceiling = 0.0
   for section in @sections {
-    works += section.raise_cost(section.height_cm, section.max_height_cm)
+    // Each section counts a setup, since the report also adds up those that joint works save.
+    works += @setup_cost + section.raise_cost(section.height_cm, section.max_height_cm)
   }
 
   for year in 0..@year_count() {

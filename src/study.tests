@@ -59,6 +59,13 @@ test "amounts that would overflow are refused" {
   expect refusal(`"flood_damage":1000`, `"flood_damage":1e308`) == "too large"
 }
 
+// One setup fits in a float here, but the three that a joint work of all four would save don't.
+test "a study is refused if the setup that joint works save could overflow" {
+  sections = ["North", "East", "South", "West"].map(name => sample_section(name))
+  study = Study { ..sample_study(), last_year: 2030, setup_cost: 8e307, sections }
+  expect read(json.encode(study)) fails :amounts_too_large
+}
+
 test "only whole steps count toward the cap" {
   expect sample_study().steps_to_cap(sample_section("North")) == 4
   expect sample_study().steps_to_cap(Section { ..sample_section("North"), max_height_cm: 699 }) == 3
