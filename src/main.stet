@@ -5,7 +5,7 @@ import cli
 import io
 import system
 import ./report { report }
-import ./risk { is_acceptable }
+import ./risk { is_acceptable, keeps_limit }
 import ./search { best_schedule }
 import ./study
 
@@ -29,6 +29,20 @@ fn stop(exit: Exit, message: Str) -> u8 {
 }
 
 fn main() -> u8 {
+  // The report is of the schedule that the search found, for the same study.
+  claim before report(reported, shown) {
+    any best_schedule(planned) returned found { identical(planned, reported) and found == shown }
+  }
+
+  // A script that goes by the exit code is never told that a broken limit was kept, or the reverse.
+  claim every report(reported, shown) returned _ {
+    if result == 0 { keeps_limit(reported, shown) }
+  }
+
+  claim every report(reported, shown) returned _ {
+    if result == 1 { not keeps_limit(reported, shown) }
+  }
+
   options = cli.read<Options>("dike") catch e { return cli.report(e) }
   source = io.reader_or_stdin(options.file.path()).read_all() catch e {
     return stop(:bad_input, "{e}")
