@@ -131,3 +131,72 @@ pub fn least_cost_without_gap(study: Study) -> F64 {
 
   ahead[0]
 }
+
+// Returns the least cost under any minimum gap, by dynamic programming over every combination of
+// heights and waits. A state is a number with a digit for each section, `steps * waits + wait`,
+// where `wait` is the years until the section may be raised.
+pub fn least_cost_with_gap(study: Study) -> F64 {
+  gap = max(study.min_years_between_raises, 1)
+  waits = gap + 1
+
+  // For each state, `height_of` has its place in `heights`, and `year_later` what it turns into.
+  var heights: List<List<Int>> = [[]], height_of: List<Int> = [0], year_later: List<Int> = [0]
+  for section in study.sections {
+    levels = level_count(study, section)
+    digits = levels * waits
+    heights = heights.flat_map(others => List.filled_by(levels, steps => others + [steps]))
+    height_of = height_of.flat_map(others => {
+      List.filled_by(digits, digit => others * levels + digit / waits)
+    })
+
+    year_later = year_later.flat_map(others => {
+      List.filled_by(digits, digit => others * digits + digit - min(digit % waits, 1))
+    })
+  }
+
+  discount = 1.0 / (1.0 + study.discount_rate_percent / 100.0)
+  var ahead = List.filled(year_later.size, 0.0)
+  for year in reverse 0..=study.last_year - study.first_year {
+    damage = heights.map(steps => model_damage(study, steps, year))
+    resting = List.filled_by(ahead.size, state => {
+      damage[height_of[state]] + ahead[year_later[state]] * discount
+    })
+
+    building = with_best_raises(study, gap, resting)
+    for state, cost in resting { ahead[state] = min(cost, study.setup_cost + building[state]) }
+  }
+
+  ahead[0]
+}
+
+fn level_count(study: Study, section: Section) -> Int {
+  (section.max_height_cm - section.height_cm) / study.step_cm + 1
+}
+
+// Takes each state's cost after a year's works, and returns its least cost before them, without the
+// setup. Each section in turn gets its chance of a raise, which covers every combination.
+fn with_best_raises(study: Study, gap: Int, after_works: [F64]) -> List<F64> {
+  waits = gap + 1
+  var costs = copy after_works, place = after_works.size
+  for section in study.sections {
+    levels = level_count(study, section)
+    block = place
+    place /= levels * waits
+    for from in 0..levels {
+      for to in from + 1..levels {
+        cost = model_raise(study, section, from, to)
+        jump = ((to - from) * waits + gap) * place
+
+        // These are the states in which this section stands at `from`, and needn't wait.
+        for higher_digits in 0..costs.size / block {
+          first = higher_digits * block + from * waits * place
+          for state in first..first + place {
+            costs[state] = min(costs[state], cost + costs[state + jump])
+          }
+        }
+      }
+    }
+  }
+
+  costs
+}

@@ -99,6 +99,31 @@ pub fn random_study(seed: u32, section_count: Size, years: Size, most_steps: Siz
   }
 }
 
+// Makes a study with lifelike rates, and raises so cheap to start that a long gap often binds.
+pub fn random_gap_study(
+  seed: u32,
+  section_count: Size,
+  years: Size,
+  most_steps: Size,
+  gap: Size,
+) -> Study {
+  var rng = random.new(~seed)
+  ring = random_study(seed, section_count, years, most_steps)
+  Study {
+    ..ring,
+    sea_rise_cm_per_year: draw(edit rng, 0.5, 2.0),
+    economic_growth_percent: draw(edit rng, 0.0, 4.0),
+    discount_rate_percent: draw(edit rng, 2.0, 8.0),
+    flood_damage: draw(edit rng, 0.0, 1000.0),
+    min_years_between_raises: gap,
+    setup_cost: ring.setup_cost / 10.0,
+    sections: ring.sections.map(section => Section {
+      ..section,
+      fixed_cost: section.fixed_cost / 10.0,
+    }),
+  }
+}
+
 // Makes a schedule that can be built, with no regard for cost or safety.
 pub fn random_schedule(edit rng: random.Rng, study: Study) -> List<List<Size>> {
   study.sections.map(section => {

@@ -1,6 +1,6 @@
-import ./model { every_track, least_cost, least_cost_without_gap, model_cost }
+import ./model { every_track, least_cost, least_cost_with_gap, least_cost_without_gap, model_cost }
 import ./risk { is_acceptable, yearly_risks }
-import ./samples { is_about, random_study }
+import ./samples { is_about, random_gap_study, random_study }
 
 test "a ring of one section gets the cheapest schedule that there is" (seed: u32) {
   study = random_study(seed, 1, 7, 4)
@@ -63,4 +63,18 @@ test "these rings get the cheapest schedule for twenty years" {
       expect is_about(model_cost(study, best_schedule(study)), least_cost_without_gap(study))
     }
   }
+}
+
+test "the exact solver for long gaps agrees with the two plainer ones" (seed: u32) {
+  for ring in [
+    random_study(seed, 1, 9, 3),
+    random_study(seed, 2, 5, 2),
+    random_study(seed, 3, 3, 2),
+  ] {
+    study = Study { ..ring, min_years_between_raises: Int(seed) % (ring.year_count() + 1) }
+    expect is_about(least_cost_with_gap(study), least_cost(study))
+  }
+
+  no_gap = long_study(seed, 3, 3)
+  expect is_about(least_cost_with_gap(no_gap), least_cost_without_gap(no_gap))
 }
