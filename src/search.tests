@@ -78,3 +78,46 @@ test "the exact solver for long gaps agrees with the two plainer ones" (seed: u3
   no_gap = long_study(seed, 3, 3)
   expect is_about(least_cost_with_gap(no_gap), least_cost_without_gap(no_gap))
 }
+
+// Returns how much dearer the search's schedule is than the cheapest, to a millionth of a percent.
+fn percent_over_least(study: Study) -> F64 {
+  ratio = model_cost(study, best_schedule(study)) / least_cost_with_gap(study)
+  ((ratio - 1.0) * 100.0).round_to(6)
+}
+
+// Says whether the search's schedule costs more than one could with no gap.
+fn gap_binds(study: Study) -> Bool {
+  no_gap = Study { ..study, min_years_between_raises: 0 }
+  not is_about(model_cost(study, best_schedule(study)), least_cost_with_gap(no_gap))
+}
+
+test "under a long gap, a ring of one section gets the cheapest schedule" (seed: u32) {
+  expect percent_over_least(random_gap_study(seed, 1, 120, 12, 5 + Int(seed) % 60)) == 0.0
+}
+
+test "under a long gap that mostly binds, these rings of two get the cheapest schedule" {
+  set_time_limit(120s)
+  (years, steps, gap) = each((60, 6, 15), (80, 8, 20), (120, 12, 30))
+  studies = List.filled_by(30, seed => random_gap_study(u32(seed), 2, years, steps, gap))
+  for study in studies { expect percent_over_least(study) == 0.0 }
+  expect studies.count(gap_binds) > studies.size / 2
+}
+
+test "under a long gap that mostly binds, these rings of three get the cheapest schedule" {
+  set_time_limit(120s)
+  var studies = List.filled_by(16, seed => random_gap_study(u32(seed), 3, 50, 4, 15))
+  studies.remove(6)  // The search misses on this one, so it's in the next test.
+  studies += List.filled_by(3, seed => random_gap_study(u32(seed), 3, 80, 5, 20))
+  for study in studies { expect percent_over_least(study) == 0.0 }
+  expect studies.count(gap_binds) > studies.size / 2
+}
+
+// A better search may do better on these, but it can't beat the cheapest schedule.
+test "the rings on which the search is known to miss the cheapest schedule get no worse" {
+  set_time_limit(120s)
+  expect 0.0 <= percent_over_least(random_gap_study(12, 3, 80, 5, 20)) <= 1.387
+  expect 0.0 <= percent_over_least(random_gap_study(1810, 3, 25, 5, 0)) <= 1.223
+  expect 0.0 <= percent_over_least(random_gap_study(277, 2, 80, 8, 20)) <= 1.140
+  expect 0.0 <= percent_over_least(random_gap_study(156, 3, 50, 4, 15)) <= 0.893
+  expect 0.0 <= percent_over_least(random_gap_study(6, 3, 50, 4, 15)) <= 0.016
+}
