@@ -65,6 +65,11 @@ test "these rings get the cheapest schedule for twenty years" {
   }
 }
 
+test "these rings need joint works of all but one section to get the cheapest schedule" {
+  study = long_study(each(2599, 2969), 4, 4)
+  expect percent_over_least(study) == 0.0
+}
+
 test "the exact solver for long gaps agrees with the two plainer ones" (seed: u32) {
   for ring in [
     random_study(seed, 1, 9, 3),
