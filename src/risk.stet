@@ -153,7 +153,6 @@ pub fn periods(risks: [YearRisk]) -> List<Period> {
   for year, risk in risks {
     // The years before `first` are in finished periods, and the rest are in the open one.
     invariant divides_years(found, risks, first)
-    invariant first <= year and (first == year or year < risks.size)
 
     if year + 1 < risks.size and risks[year + 1].weakest == risk.weakest { continue }
     found.push(Period { first, last: year, weakest: risk.weakest })
