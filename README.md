@@ -79,22 +79,48 @@ centimeters. Money is in any one unit, such as millions of euros, at constant pr
 ## How it searches
 Dynamic programming gives one section its cheapest schedule while the others keep theirs. The same
 method tries joint works for the whole ring, for each pair of sections and for all but one, and the
-search ends when nothing helps. **It may miss the very cheapest schedule.** In a trial on 200 made-up
-rings of 2 to 5 sections, over 120 to 150 years and with no minimum gap, it matched an exact solver on
-189, to within rounding, and was at most 0.2% dearer on the rest.
+search ends when nothing helps. **It may miss the cheapest schedule, and nothing bounds by how much.**
+This is how it did against an exact solver on made-up rings. Other rings may do worse, and large ones
+are beyond that solver's reach.
+
+| Sections | Years | Minimum gap | Rings | Missed the cheapest | Worst miss seen |
+|-|-|-|-|-|-|
+| 1 | 150 | 30 | 200 | 0 | |
+| 2 | 60 to 120 | 15 to 30 | 700 | 5 | 1.14% |
+| 3 | 50 to 80 | 15 to 20 | 260 | 7 | 1.39% |
+| 3 | 25 | none | 2,000 | 2 | 1.22% |
+| 4 | 20 | none | 3,000 | 9 | 0.66% |
 
 For 300 years in steps of 10 cm, 20 sections take half a second, and 100 take ten seconds.
 
 ## What's proved, and what's tested
 These are proved for every study that gets a report:
 - The report begins with "Acceptable" exactly when every section is within the limit in every year.
-- If raising every section to its cap would keep the limit, the schedule keeps it too.
-- The calendar has every raise of the schedule. Heights never fall or pass their caps, and raises
-  are whole steps, at least the minimum number of years apart.
-- Each year's risk is that of its weakest section, and each period names its years' weakest section.
-- A section is listed as capped exactly when one more step would take it over its cap.
+  After a report, exit code 0 means that the limit is kept, and 1 that it's broken.
+- If raising every section to its cap would keep the limit, the schedule keeps it too. It also does
+  if any other schedule would, provided that no section is safer below its cap than at it. That
+  proviso is only tested.
+- A dike is never safer than a higher point of its curve, or likelier to fail than a lower one.
+- The calendar has every raise of the schedule once, in order of year. Heights never fall or pass
+  their caps, and raises are whole steps, at least the minimum number of years apart.
+- All of a year's raises are grouped into one work, which holds no other year's. That a work is
+  charged one setup is only tested.
+- Each year's risk is that of its weakest section, and a tie goes to the first in the study. Each
+  period names its years' weakest section, and ends only when that changes or the study ends.
+- A section is listed as capped, once, exactly when one more step would take it over its cap. Its
+  year is the first in which that's so, and its height is the one that it ends with.
 
-The proofs take a section's failure probability as given. Reading it from the curve is only tested,
-and so are the costs, how cheap the schedule is, the exit codes, and the printing of everything but
-the report's first word. The tests compare with a separate, plain model, which tries every schedule
-of small rings. The study's own rules, such as its ranges, are checked as it's read.
+The proofs stop at the values that the report is written from, apart from its first word. They don't
+show that the program finishes, or that it never panics. These are only tested, mostly against a
+separate, plain model:
+- **The failure probability** between and beyond a curve's points, and how the sea changes it. That
+  a higher dike is never likelier to fail there is tried on generated curves, from flat to sheer.
+- **The costs and the printing.** Each part of the report is compared with the model on generated
+  schedules, which have ties, many periods, capped sections and joint works.
+- **How cheap the schedule is.** The tests try every schedule of small rings, and use an exact solver
+  for up to 120 years and gaps of up to 30. For one section, the gaps go past 60 years.
+- **Exit codes 2 and 3,** and their messages.
+
+Two things are checked at run time. The study's own rules, such as its ranges, are checked as it's
+read. Each schedule that a move of the search proposes goes through a proved check of the building
+rules and the limit, and is dropped if it fails. The search starts from one that's proved to pass.
