@@ -1,6 +1,7 @@
 import ./model { every_track, least_cost, least_cost_with_gap, least_cost_without_gap, model_cost }
 import ./risk { is_acceptable, yearly_risks }
-import ./samples { is_about, random_gap_study, random_study }
+import ./samples { is_about, random_gap_study, random_study, sample_section, sample_study }
+import ./study { Section }
 
 test "a ring of one section gets the cheapest schedule that there is" (seed: u32) {
   study = random_study(seed, 1, 7, 4)
@@ -125,4 +126,24 @@ test "the rings on which the search is known to miss the cheapest schedule get n
   expect 0.0 <= percent_over_least(random_gap_study(277, 2, 80, 8, 20)) <= 1.140
   expect 0.0 <= percent_over_least(random_gap_study(156, 3, 50, 4, 15)) <= 0.893
   expect 0.0 <= percent_over_least(random_gap_study(6, 3, 50, 4, 15)) <= 0.016
+}
+
+// The strong sections keep the limit until 2036, and waiting saves each of them 13.96. It takes all
+// three savings to outweigh a second setup and the added risk.
+test "three sections leave a joint work together, though it pays for no one or two of them" {
+  weak = ["A", "B", "C"].map(name => Section { ..sample_section(name), height_cm: 450 })
+  strong = ["D", "E", "F"].map(name => Section { ..sample_section(name), height_cm: 505 })
+  study = Study {
+    ..sample_study(),
+    last_year: 2039,
+    sea_rise_cm_per_year: 1.0,
+    discount_rate_percent: 5.0,
+    flood_damage: 4000.0,
+    min_years_between_raises: 10,
+    sections: weak + strong,
+  }
+
+  now: List<Size> = [2, 2, 2, 2, 2, 2, 2, 2, 2, 2]
+  later: List<Size> = [0, 0, 0, 0, 0, 0, 1, 1, 1, 1]
+  expect best_schedule(study) == [now, now, now, later, later, later]
 }
