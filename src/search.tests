@@ -85,10 +85,11 @@ test "the exact solver for long gaps agrees with the two plainer ones" (seed: u3
   expect is_about(least_cost_with_gap(no_gap), least_cost_without_gap(no_gap))
 }
 
+fn percent_over(cost: F64, least: F64) -> F64 { ((cost / least - 1.0) * 100.0).round_to(6) }
+
 // Returns how much dearer the search's schedule is than the cheapest, to a millionth of a percent.
 fn percent_over_least(study: Study) -> F64 {
-  ratio = model_cost(study, best_schedule(study)) / least_cost_with_gap(study)
-  ((ratio - 1.0) * 100.0).round_to(6)
+  percent_over(model_cost(study, best_schedule(study)), least_cost_with_gap(study))
 }
 
 // Says whether the search's schedule costs more than one could with no gap.
@@ -146,4 +147,41 @@ test "three sections leave a joint work together, though it pays for no one or t
   now: List<Size> = [2, 2, 2, 2, 2, 2, 2, 2, 2, 2]
   later: List<Size> = [0, 0, 0, 0, 0, 0, 1, 1, 1, 1]
   expect best_schedule(study) == [now, now, now, later, later, later]
+}
+
+// Cuts each section into equal parts, which share its costs. That leaves the least cost as it was,
+// since nothing is lost if all of a section's parts follow the cheapest of their tracks.
+fn cut_up(study: Study, parts: Size) -> Study {
+  sections = study.sections.flat_map(section => List.filled_by(parts, part => Section {
+    ..section,
+    name: "{section.name}, part {part}",
+    cost_per_cm: section.cost_per_cm / F64(parts),
+    fixed_cost: section.fixed_cost / F64(parts),
+  }))
+
+  Study { ..study, sections }
+}
+
+fn percent_over_least_in_parts(study: Study, parts: Size) -> F64 {
+  ring = cut_up(study, parts)
+  percent_over(model_cost(ring, best_schedule(ring)), least_cost_with_gap(study))
+}
+
+test "cutting sections into parts doesn't change the least cost" (seed: u32) {
+  study = random_study(seed, 2, 6, 2)
+  expect is_about(least_cost_with_gap(cut_up(study, 2)), least_cost_with_gap(study))
+}
+
+test "these rings of eight get the cheapest schedule" {
+  set_time_limit(120s)
+  for seed in u32(0)..100 {
+    expect percent_over_least_in_parts(random_gap_study(seed, 2, 60, 6, 15), 4) == 0.0
+  }
+}
+
+test "these rings of 15 to 32 get the cheapest schedule" {
+  set_time_limit(120s)
+  expect percent_over_least_in_parts(random_gap_study(50, 3, 40, 3, 15), 5) == 0.0
+  expect percent_over_least_in_parts(random_gap_study(43, 2, 80, 8, 30), 8) == 0.0
+  expect percent_over_least_in_parts(random_gap_study(0, 2, 80, 8, 30), 16) == 0.0
 }
