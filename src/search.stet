@@ -5,7 +5,7 @@ import ./ladder { Ladder }
 import ./risk {
   can_keep_limit, caps_are_safest, caps_keep_limit, check_safety, is_safe_enough, keeps_limit,
 }
-import ./schedule { Schedule, check_schedule, is_buildable }
+import ./schedule { Schedule, check_schedule, is_buildable, is_raised_in, steps_before }
 import ./study { Study }
 import ./tables { Tables, highest_schedule }
 
@@ -13,6 +13,9 @@ import ./tables { Tables, highest_schedule }
 const least_gain = 1e-12
 
 const attempts = 5
+
+// Each cut of a joint work takes two long climbs, so a large work is cut in only this many places.
+const most_cuts = 25
 
 type Search { tables: read Tables, best: Schedule, cost: F64 }
   claim is_buildable(@tables.study, @best)
@@ -60,8 +63,8 @@ fn Search.settle(edit self) {
   }
 }
 
-// Also tries joint works of every pair of sections, and of all but one. Those are many, so they're
-// kept for the best attempt.
+// Also tries joint works of every pair of sections and of all but one, and once those don't help,
+// splitting each work. They're many, so they're kept for the best attempt.
 fn Search.polish(edit self) {
   loop {
     cost_before = @cost
@@ -71,7 +74,21 @@ fn Search.polish(edit self) {
     }
 
     @settle()
+    if @cost < cost_before { continue }
+    for year in 0..@tables.study.year_count() { @split_work(year) }
     if not (@cost < cost_before) { return }
+  }
+}
+
+// The strongest sections of a joint work may do better to wait together, and the weakest to go
+// ahead together. So this cuts a year's work along its order of strength, and replans each side
+// that has more than a pair.
+fn Search.split_work(edit self, year: Size) {
+  var raised = @whole_ring().filter(at => is_raised_in(@best[at], year))
+  raised.sort_by(at => @tables.sections[at].probability[steps_before(@best[at], year)][year])
+  for left_out in 0..raised.size - 2 by raised.size / most_cuts + 1 {
+    @replan_jointly(raised[..raised.size - left_out])
+    @replan_jointly(raised[left_out..])
   }
 }
 

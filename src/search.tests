@@ -127,6 +127,7 @@ test "the rings on which the search is known to miss the cheapest schedule get n
   expect 0.0 <= percent_over_least(random_gap_study(277, 2, 80, 8, 20)) <= 1.140
   expect 0.0 <= percent_over_least(random_gap_study(156, 3, 50, 4, 15)) <= 0.893
   expect 0.0 <= percent_over_least(random_gap_study(6, 3, 50, 4, 15)) <= 0.016
+  expect 0.0 <= percent_over_least_in_parts(random_gap_study(85, 2, 80, 8, 30), 8) <= 5.202
 }
 
 // The strong sections keep the limit until 2036, and waiting saves each of them 13.96. It takes all
