@@ -1,4 +1,5 @@
 import random
+import ./curve { Point }
 import ./samples { is_about, random_curve, sample_section, sample_study }
 
 // North is raised first, and South overtakes it two years later.
@@ -61,4 +62,23 @@ test "on any curve and in any sea, each step leaves a section at least as safe" 
       }
     }
   }
+}
+
+fn section_at(name: Str, height_cm: Int) -> Section {
+  Section {
+    ..sample_section(name),
+    height_cm,
+    max_height_cm: height_cm + 200,
+    failure_curve: [
+      Point { height_cm, probability: 0.001 },
+      Point { height_cm: height_cm + 50, probability: 0.0001 },
+    ],
+  }
+}
+
+test "equally safe sections at different heights don't take turns as the weakest" {
+  sections: List<Section> = [section_at("North", 400), section_at("South", 700)]
+  study = Study { ..sample_study(), sea_rise_cm_per_year: 0.8, sections }
+  expect periods(yearly_risks(study, List.filled(2, List.filled(6, 0))))
+    == [Period { first: 0, last: 5, weakest: 0 }]
 }
