@@ -1,6 +1,6 @@
 import random
 import ./curve { Point }
-import ./samples { is_about, random_curve, sample_section, sample_study }
+import ./samples { is_about, random_curve, random_schedule, sample_section, sample_study }
 
 // North is raised first, and South overtakes it two years later.
 fn leapfrog() -> Schedule { [[0, 1, 1, 1, 1, 1], [0, 0, 0, 2, 2, 2]] }
@@ -81,4 +81,35 @@ test "equally safe sections at different heights don't take turns as the weakest
   study = Study { ..sample_study(), sea_rise_cm_per_year: 0.8, sections }
   expect periods(yearly_risks(study, List.filled(2, List.filled(6, 0))))
     == [Period { first: 0, last: 5, weakest: 0 }]
+}
+
+// A section's strength is how far it stands above the height at which it would be sure to fail.
+// Each `tenfold` centimeters of that cut its risk by ten, whichever two points its curve is given
+// by.
+fn section_of_strength(edit rng: random.Rng, name: Str, strength: Int, tenfold: Int) -> Section {
+  foot = rng.below(3000) - 1000
+  first = rng.below(5)
+  Section {
+    ..sample_section(name),
+    height_cm: foot + strength,
+    max_height_cm: foot + strength + 200,
+    failure_curve: [first, first + 1 + rng.below(3)].map(tens => Point {
+      height_cm: foot + tens * tenfold,
+      probability: F64.from_decimal(1, -tens),
+    }),
+  }
+}
+
+test "the weakest section is the one that whole numbers give, however the curves are written" (
+  seed: u32,
+) {
+  var rng = random.new(seed)
+  tenfold = 10 + rng.below(140)
+  strengths = List.filled_by(4, _ => 150 + 50 * rng.below(2) + rng.below(2))
+  sections = List.filled_by(4, at => section_of_strength(edit rng, "{at}", strengths[at], tenfold))
+  study = Study { ..sample_study(), last_year: 2069, sea_rise_cm_per_year: rng.float(), sections }
+  schedule = random_schedule(edit rng, study)
+  for year, risk in yearly_risks(study, schedule) {
+    expect risk.weakest == [0, 1, 2, 3].find_min_by(at => strengths[at] + 50 * schedule[at][year])
+  }
 }
