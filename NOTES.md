@@ -26,7 +26,7 @@
 - A probability that equals the limit is acceptable. There's no tolerance, so one that's over only
   by rounding counts as over.
 - Odds such as "1 in 2,000" are rounded down, so that a risk never looks smaller than it is.
-- If sections tie for weakest, the first one in the study is named.
+- If sections tie for weakest, to one part in a billion, the first one in the study is named.
 - A section that starts at its cap is named as capped from the first year.
 - Only the report's cost summary is discounted. The calendar and the yearly damage aren't.
 - Sea rise, growth and the discount rate may be negative. Years run from 0 to 9999.

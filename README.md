@@ -105,8 +105,9 @@ These are proved for every study that gets a report:
   their caps, and raises are whole steps, at least the minimum number of years apart.
 - All of a year's raises are grouped into one work, which holds no other year's. That a work is
   charged one setup is only tested.
-- Each year's risk is that of its weakest section, and a tie goes to the first in the study. Each
-  period names its years' weakest section, and ends only when that changes or the study ends.
+- Each year's risk is the highest of any section. The one named weakest is the first in the study
+  that has that risk, to one part in a billion. Each period names its years' weakest section, and
+  ends only when that changes or the study ends.
 - A section is listed as capped, once, exactly when one more step would take it over its cap. Its
   year is the first in which that's so, and its height is the one that it ends with.
 

@@ -3,6 +3,10 @@ import ./curve { Probability }
 import ./schedule { Schedule, is_buildable }
 import ./study { Section, Study }
 
+// Equal risks come out a little different if their heights or curves are written differently. So a
+// section ties for weakest if it has this share of the highest risk.
+const tie_share = 0.999_999_999
+
 pub data YearRisk { weakest: Size, probability: Probability }
 
 // A run of years, from `first` through `last`, in which the same section is the weakest.
@@ -12,25 +16,32 @@ pub fn section_probability(study: Study, schedule: Schedule, at: Size, year: Siz
   study.probability_after(study.sections[at], schedule[at][year], year)
 }
 
-// The weakest section sets the ring's risk. In a tie, it's the first one in the study.
+// The weakest section sets the ring's risk. In a tie, the first one in the study is named.
 pub fn risk_in(study: Study, schedule: Schedule, year: Size) -> YearRisk {
-  claim result.weakest < study.sections.size
-  claim result.probability == section_probability(study, schedule, result.weakest, year)
+  // The risk is the very highest, so a tie can't hide a broken limit.
   claim every at in 0..study.sections.size {
     section_probability(study, schedule, at, year) <= result.probability
   }
 
-  claim every at in 0..result.weakest {
-    section_probability(study, schedule, at, year) < result.probability
+  claim any at in 0..study.sections.size {
+    section_probability(study, schedule, at, year) == result.probability
   }
 
-  var risk = YearRisk { weakest: 0, probability: section_probability(study, schedule, 0, year) }
+  claim result.weakest < study.sections.size
+  claim section_probability(study, schedule, result.weakest, year) >= result.probability * tie_share
+  claim every at in 0..result.weakest {
+    section_probability(study, schedule, at, year) < result.probability * tie_share
+  }
+
+  var highest = section_probability(study, schedule, 0, year)
   for at in 1..study.sections.size {
     probability = section_probability(study, schedule, at, year)
-    if probability > risk.probability { risk = YearRisk { weakest: at, probability } }
+    if probability > highest { highest = probability }
   }
 
-  risk
+  var weakest: Size = 0
+  while section_probability(study, schedule, weakest, year) < highest * tie_share { weakest += 1 }
+  YearRisk { weakest, probability: highest }
 }
 
 pub fn yearly_risks(study: Study, schedule: Schedule) -> List<YearRisk> {
