@@ -289,3 +289,11 @@ test "the random plans have ties, many periods, caps, joint works and both verdi
     expect texts.any(text => text.contains(words))
   }
 }
+
+// At its cap of 590 cm North would fail once in 63,000 years, but steps of 50 cm end at 550.
+test "a cap that's high enough isn't blamed for steps that stop short of it" {
+  north = Section { ..sample_study().sections[0], max_height_cm: 590 }
+  study = Study { ..sample_study(), max_flood_probability: 0.00005, sections: [north] }
+  expect report(study, best_schedule(study)).lines()[1]
+    == "Even at 550 cm, with no room for another step, North is over the limit in 2030."
+}
