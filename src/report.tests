@@ -297,3 +297,24 @@ test "a cap that's high enough isn't blamed for steps that stop short of it" {
   expect report(study, best_schedule(study)).lines()[1]
     == "Even at 550 cm, with no room for another step, North is over the limit in 2030."
 }
+
+test "at the height that the verdict gives, a section goes over the limit in that year" (
+  seed: u32,
+) {
+  (study, schedule) = random_plan(seed)
+  for line in report(study, schedule).lines() {
+    words = line.strip_prefix("Even at ")?.words().list() else continue
+    section =
+      study.sections.first_where(section => line.contains(section.name)) else panic("no name")
+    height_cm = if words[0] == "its" {
+      section.max_height_cm
+    } else {
+      words[0].to_int() else panic("a height")
+    }
+
+    first = List
+      .filled_by(12, year => model_probability(study, Section { ..section, height_cm }, 0, year))
+      .find_where(probability => probability > study.max_flood_probability)
+    expect first is some(year) and line.ends_with("is over the limit in {2030 + year}.")
+  }
+}
