@@ -46,11 +46,19 @@ fn limit_part(study: Study, risks: [YearRisk]) -> Text {
     + study.sections.filter_map(section => low_cap_line(study, section)).join("")
 }
 
-// Points to a cap that puts the limit out of reach, since that's what the analyst has to change.
+// Points to a section that can't be raised enough, since the analyst has to change its cap or the
+// step.
 fn low_cap_line(study: Study, section: Section) -> Text? {
+  top_cm = study.height_after(section, study.steps_to_cap(section))
+  top = if top_cm == section.max_height_cm {
+    "its cap"
+  } else {
+    "{top_cm} cm, with no room for another step"
+  }
+
   for year in 0..study.year_count() {
     if probability_at_cap(study, section, year) > study.max_flood_probability {
-      return "Even at its cap, {section.name} is over the limit in {study.first_year + year}.\n"
+      return "Even at {top}, {section.name} is over the limit in {study.first_year + year}.\n"
     }
   }
 

@@ -113,7 +113,7 @@ test "odd studies get a whole report" {
   text = report(study, best_schedule(study))
   expect lines_under(text, "Yearly risk").size == study.year_count() + 1
   expect text.starts_with("Acceptable") == not text.contains("OVER LIMIT")
-  expect text.starts_with("Acceptable") == not text.contains("Even at its cap")
+  expect text.starts_with("Acceptable") == not text.contains("Even at ")
   expect not text.contains("NaN") and not text.lower_ascii().contains("inf")
 }
 
@@ -204,7 +204,14 @@ test "the verdict counts the years over the limit, and names each cap that's too
     steps = (section.max_height_cm - section.height_cm) / 20
     first =
       years.find_where(year => model_probability(study, section, steps, year) > limit) else continue
-    expected += "\nEven at its cap, {section.name} is over the limit in {2030 + first}."
+    short_cm = (section.max_height_cm - section.height_cm) % 20
+    top = if short_cm == 0 {
+      "its cap"
+    } else {
+      "{section.max_height_cm - short_cm} cm, with no room for another step"
+    }
+
+    expected += "\nEven at {top}, {section.name} is over the limit in {2030 + first}."
   }
 
   expect report(study, schedule).split_text("\n\n")[0] == expected
@@ -285,7 +292,14 @@ test "the random plans have ties, many periods, caps, joint works and both verdi
 
   expect texts.any(text => lines_under(text, "Weakest section").size > 5)
   expect texts.any(text => lines_under(text, "Sections that reach").size > 3)
-  for words in ["Acceptable", "NOT ACCEPTABLE", "Even at its cap", "None.", "Joint setup"] {
+  for words in [
+    "Acceptable",
+    "NOT ACCEPTABLE",
+    "Even at its cap",
+    "no room for another step",
+    "None.",
+    "Joint setup",
+  ] {
     expect texts.any(text => text.contains(words))
   }
 }
