@@ -89,3 +89,7 @@ test "a raise costs more the higher it ends" {
   steep = Section { ..sample_section("North"), cost_growth_percent_per_cm: 10.0 }
   expect is_about(steep.raise_cost(501, 502), 6.0 * 1.21)
 }
+
+test "a name of just a zero-width space is blank" {
+  expect refusal("South", `\u200b`) == `"sections[1].name": can't be blank`
+}
