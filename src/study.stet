@@ -11,7 +11,7 @@ pub type Surcharge = F64 where it >= 0.0, "can't be negative"
 
 // A line break in a name could pass for a line of the report.
 pub type Name = Text
-  where not unicode.trim(it).is_empty(), "can't be blank",
+  where not unicode.trim(visible(it)).is_empty(), "can't be blank",
     not it.chars.any(letter => letter.is_unsafe_to_print()), "can't hold control characters"
 
 pub data Section is Json {
@@ -56,8 +56,12 @@ pub fn read(source: [u8]) -> Study {
   study
 }
 
+fn visible(name: Str) -> Text {
+  unicode.split_where(name, unicode.is_default_ignorable).join("")
+}
+
 fn has_distinct_names(sections: [Section]) -> Bool {
-  Set.of(sections.map(section => unicode.name_key(section.name))).size == sections.size
+  Set.of(sections.map(section => unicode.name_key(visible(section.name)))).size == sections.size
 }
 
 pub fn Study.year_count(self) -> Size {

@@ -93,3 +93,11 @@ test "a raise costs more the higher it ends" {
 test "a name of just a zero-width space is blank" {
   expect refusal("South", `\u200b`) == `"sections[1].name": can't be blank`
 }
+
+test "invisible characters don't make a name, or tell two apart, but a name may hold them" {
+  hidden = each(`\u00ad`, `\u200b`, `\u200d`, `\u2060`, `\u3164`, `\ufeff`)
+  expect refusal("South", "{hidden} {hidden}") == `"sections[1].name": can't be blank`
+  expect refusal("South", "Nor{hidden}th")
+    == `"sections": can't have two sections with the same name`
+  expect refusal("South", "Sou{hidden}th") == "accepted"
+}
