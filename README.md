@@ -123,5 +123,6 @@ separate, plain model:
 - **Exit codes 2 and 3,** and their messages.
 
 Two things are checked at run time. The study's own rules, such as its ranges, are checked as it's
-read. Each schedule that a move of the search proposes goes through a proved check of the building
-rules and the limit, and is dropped if it fails. The search starts from one that's proved to pass.
+read. The search starts from a schedule that's proved to keep the building rules, and the limit if
+the caps allow. Each one that it moves to goes through a proved check of both. Only a bug could fail
+that check, and the program would then panic, with no report.

@@ -1,5 +1,5 @@
 // Improves a schedule until none of its moves helps. The moves only propose schedules, and
-// `Search.consider` decides, so the rules hold whatever a move does.
+// `Search.consider` checks them, so the rules hold whatever a move does.
 import ./climb { cheapest_climb }
 import ./ladder { Ladder }
 import ./risk {
@@ -93,15 +93,19 @@ fn Search.split_work(edit self, year: Size) {
 }
 
 fn Search.consider(edit self, take proposal: Schedule) {
-  if not check_schedule(@tables.study, proposal) { return }
+  if not check_schedule(@tables.study, proposal) { panic("a move follows the building rules") }
   cost = @tables.cost(proposal)
-  if cost < @cost * (1.0 - least_gain) and check_safety(@tables.study, proposal) {
+  if cost < @cost * (1.0 - least_gain) {
+    if not check_safety(@tables.study, proposal) {
+      panic("a schedule that's too risky costs infinity")
+    }
+
     (@best, @cost) = (proposal, cost)
   }
 }
 
 fn Search.try_ladder(edit self, ladder: Ladder) {
-  if cheapest_climb(@tables, @best, ladder) is some(climbed) { @consider(climbed) }
+  @consider(cheapest_climb(@tables, @best, ladder) else panic("the top rung is safe enough"))
 }
 
 // Gives each section in turn its best schedule for what the others do.
