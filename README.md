@@ -96,11 +96,13 @@ For 300 years in steps of 10 cm, 20 sections take half a second, and 100 take te
 ## What's proved, and what's tested
 These are proved for every study that gets a report:
 - The report begins with "Acceptable" exactly when every section is within the limit in every year.
-  After a report, exit code 0 means that the limit is kept, and 1 that it's broken.
+  Apart from `--help`, exit codes 0 and 1 come only after the report of the given study is printed
+  in full. Then 0 means that the limit is kept, and 1 that it's broken.
 - If raising every section to its cap would keep the limit, the schedule keeps it too. It also does
   if any other schedule would, provided that no section is safer below its cap than at it. That
   proviso is only tested.
-- A dike is never safer than a higher point of its curve, or likelier to fail than a lower one.
+- Take a section's height in a year, less the sea's rise so far. The section is never counted as
+  safer than a point of its curve above that height, or likelier to fail than one below it.
 - The calendar has every raise of the schedule once, in order of year. Heights never fall or pass
   their caps, and raises are whole steps, at least the minimum number of years apart.
 - All of a year's raises are grouped into one work, which holds no other year's. That a work is
@@ -114,8 +116,8 @@ These are proved for every study that gets a report:
 The proofs stop at the values that the report is written from, apart from its first word. They don't
 show that the program finishes, or that it never panics. These are only tested, mostly against a
 separate, plain model:
-- **The failure probability** between and beyond a curve's points, and how the sea changes it. That
-  a higher dike is never likelier to fail there is tried on generated curves, from flat to sheer.
+- **The failure probability** between and beyond a curve's points. That a higher dike is never
+  likelier to fail there is tried on generated curves, from flat to sheer.
 - **The costs and the printing.** Each part of the report is compared with the model on generated
   schedules, which have ties, many periods, capped sections and joint works.
 - **How cheap the schedule is.** The tests try every schedule of small rings, and use an exact solver

@@ -43,6 +43,13 @@ fn main() -> u8 {
     if result == 1 { not keeps_limit(reported, shown) }
   }
 
+  // Apart from --help, those codes come only after a report of the study that was read is printed.
+  claim if result <= 1 and cli.report never called {
+    any report(reported, _) returned text {
+      io.printed() == text.bytes and any study.read(_) returned given { identical(given, reported) }
+    }
+  }
+
   options = cli.read<Options>("dike") catch e { return cli.report(e) }
   source = io.reader_or_stdin(options.file.path()).read_all() catch e {
     return stop(:bad_input, "{e}")

@@ -12,7 +12,28 @@ pub data YearRisk { weakest: Size, probability: Probability }
 // A run of years, from `first` through `last`, in which the same section is the weakest.
 pub data Period { first: Size, last: Size, weakest: Size }
 
+// A section's height in a year, less what the sea has risen by then.
+spec fn height_over_sea(study: Study, schedule: Schedule, at: Int, year: Int) -> F64 {
+  require 0 <= at < study.sections.size, at < schedule.size, 0 <= year < schedule[at].size
+
+  F64(study.sections[at].height_cm + schedule[at][year] * study.step_cm)
+    - study.sea_rise_cm_per_year * F64(year)
+}
+
 pub fn section_probability(study: Study, schedule: Schedule, at: Size, year: Size) -> Probability {
+  // Every claim about the limit rests on this, so it's tied to the points that the analyst gave.
+  claim every point in study.sections[at].failure_curve {
+    if height_over_sea(study, schedule, at, year) <= F64(point.height_cm) {
+      result >= point.probability
+    }
+  }
+
+  claim every point in study.sections[at].failure_curve {
+    if height_over_sea(study, schedule, at, year) >= F64(point.height_cm) {
+      result <= point.probability
+    }
+  }
+
   study.probability_after(study.sections[at], schedule[at][year], year)
 }
 
