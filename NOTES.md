@@ -1,6 +1,12 @@
 # Notes
 
 ## Open questions about the spec
+- **May the limit allow for rounding?** It doesn't, since a broken limit must never pass. So round
+  numbers can fail: with 0.01 at 500 cm and 0.001 at 550, a dike of 650 cm is exactly at a limit of
+  0.00001, and is called over it. A curve point at that height avoids this. The alternative is to
+  let a risk pass that's over by a billionth of the limit.
+- **Must the schedule be the very cheapest?** The spec says both "minimizing" and "improves". The
+  search only improves, and README.md says how far it has missed. An exact one suits only small rings.
 - **What is a failure curve?** It's taken to be a table of crest heights and yearly failure
   probabilities at the first year's sea level. Two points give the usual exponential curve.
 - **Which setup costs do joint works share?** The ring has one setup cost, paid once in each year
@@ -23,8 +29,7 @@
 ## Other rules that a user would notice
 - A raise protects from the start of its year, and can come in the first year. Raises made before
   the study don't count toward the minimum gap, and a section is raised at most once in a year.
-- A probability that equals the limit is acceptable. There's no tolerance, so one that's over only
-  by rounding counts as over.
+- A probability that equals the limit is acceptable, unless rounding takes it over (see above).
 - Odds such as "1 in 2,000" are rounded down, so that a risk never looks smaller than it is.
 - If sections tie for weakest, to one part in a billion, the first one in the study is named.
 - A section that starts at its cap is named as capped from the first year.

@@ -49,6 +49,7 @@ construction cost plus expected flood damage. The weakest section sets the ring'
 
 Give `-` to read the study from standard input. The exit code is 0 for an acceptable schedule, 1 for
 one that breaks the limit, 2 for a study or a command line that can't be used, and 3 for lost output.
+A pipe that its reader closes, as `head` does, gives 141.
 
 ## The study
 A study is a JSON file like [examples/polder.json](examples/polder.json). Heights are whole
@@ -78,10 +79,12 @@ centimeters. Money is in any one unit, such as millions of euros, at constant pr
 
 ## How it searches
 Dynamic programming gives one section its cheapest schedule while the others keep theirs. The same
-method tries joint works for the whole ring, for each pair of sections and for all but one, and the
-search ends when nothing helps. **It may miss the cheapest schedule, and nothing bounds by how much.**
-This is how it did against an exact solver on made-up rings. Other rings may do worse, and large ones
-are beyond that solver's reach.
+method tries joint works for the whole ring, for each pair of sections, for all but one, and for the
+strongest and the weakest sections of each work. The search ends when nothing helps.
+
+**It may miss the cheapest schedule, and nothing bounds by how much.** This is how it did against an
+exact solver on made-up rings. Those of eight or more are small rings with their sections cut into
+equal parts, since other large ones are beyond that solver's reach. Other rings may do worse.
 
 | Sections | Years | Minimum gap | Rings | Missed the cheapest | Worst miss seen |
 |-|-|-|-|-|-|
@@ -90,8 +93,13 @@ are beyond that solver's reach.
 | 3 | 50 to 80 | 15 to 20 | 260 | 7 | 1.39% |
 | 3 | 25 | none | 2,000 | 2 | 1.22% |
 | 4 | 20 | none | 3,000 | 9 | 0.66% |
+| 8 | 60 | 15 | 100 | 0 | |
+| 15 | 40 | 15 | 100 | 2 | 0.12% |
+| 16 | 80 | 30 | 100 | 3 | 5.20% |
 
-For 300 years in steps of 10 cm, 20 sections take half a second, and 100 take ten seconds.
+For 300 years in steps of 10 cm, 20 sections take a second, and 100 take 40 seconds. The time grows
+with the square of the steps that are worth trying. If `cost_per_cm` is 0 they all are, so give such
+a section a real cap: the example then takes 90 seconds with caps of 9,999 cm and steps of 1 cm.
 
 ## What's proved, and what's tested
 These are proved for every study that gets a report:
@@ -121,7 +129,8 @@ separate, plain model:
 - **The costs and the printing.** Each part of the report is compared with the model on generated
   schedules, which have ties, many periods, capped sections and joint works.
 - **How cheap the schedule is.** The tests try every schedule of small rings, and use an exact solver
-  for up to 120 years and gaps of up to 30. For one section, the gaps go past 60 years.
+  for up to 120 years, gaps of up to 30, and rings cut into up to 32 parts. For one section, the gaps
+  go past 60 years.
 - **Exit codes 2 and 3,** and their messages.
 
 Two things are checked at run time. The study's own rules, such as its ranges, are checked as it's
