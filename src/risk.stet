@@ -48,10 +48,12 @@ pub fn risk_in(study: Study, schedule: Schedule, year: Size) -> YearRisk {
     section_probability(study, schedule, at, year) == result.probability
   }
 
+  // The share is written out, so that a change to `tie_share` can't loosen these.
   claim result.weakest < study.sections.size
-  claim section_probability(study, schedule, result.weakest, year) >= result.probability * tie_share
+  claim section_probability(study, schedule, result.weakest, year)
+    >= result.probability * 0.999_999_999
   claim every at in 0..result.weakest {
-    section_probability(study, schedule, at, year) < result.probability * tie_share
+    section_probability(study, schedule, at, year) < result.probability * 0.999_999_999
   }
 
   var highest = section_probability(study, schedule, 0, year)
