@@ -32,6 +32,9 @@ pub fn best_schedule(study: Study) -> Schedule {
   // If any schedule can keep the limit, this one does, unless a section is safer below its cap.
   claim if can_keep_limit(study) and caps_are_safest(study) { keeps_limit(study, result) }
 
+  // The caps keep any limit that some schedule does.
+  prove if can_keep_limit(study) and caps_are_safest(study) { caps_keep_limit(study) }
+
   tables = Tables(study)
   start = highest_schedule(study)
   highest = Search { tables, cost: tables.cost(start), best: start }
