@@ -23,6 +23,8 @@ pub fn model_weakest(study: Study, schedule: [List<Size>], year: Int) -> (Int, F
   weakest
 }
 
+pub fn model_exceeds(probability: F64, limit: F64) -> Bool { probability / limit - 1.0 > 1e-12 }
+
 // Returns a year's expected damage. It's infinite if the ring is riskier than both the limit and
 // the ring with every section at its cap.
 fn model_damage(study: Study, steps: [Int], year: Int) -> F64 {
@@ -33,7 +35,10 @@ fn model_damage(study: Study, steps: [Int], year: Int) -> F64 {
     lowest_risk = max(lowest_risk, model_probability(study, section, most_steps, year))
   }
 
-  if risk > study.max_flood_probability and risk > lowest_risk { return F64.infinity() }
+  if model_exceeds(risk, study.max_flood_probability) and model_exceeds(risk, lowest_risk) {
+    return F64.infinity()
+  }
+
   risk * study.flood_damage * (1.0 + study.economic_growth_percent / 100.0).powi(year)
 }
 

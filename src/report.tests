@@ -1,6 +1,9 @@
 import random
-import ./model { model_cost, model_probability, model_raise, model_weakest }
-import ./samples { random_schedule, random_study, sample_study }
+import ./curve { Point }
+import ./model { model_cost, model_exceeds, model_probability, model_raise, model_weakest }
+import ./samples {
+  random_schedule, random_study, sample_section, sample_study, section_of_strength,
+}
 import ./search { best_schedule }
 
 test "odds are exact for a round probability, and otherwise never understate it" {
@@ -138,7 +141,7 @@ fn number_in(cell: Str) -> F64 { cell.replace(",", "").to_float() else panic("no
 // The odds have to be rounded down, with room only for the model's own rounding.
 fn shows_odds(cell: Str, probability: F64) -> Bool {
   count = number_in(cell.strip_prefix("1 in ") else return false)
-  unit = if probability > 0.01 { 0.01 } else { 1.0 }
+  unit = if model_exceeds(probability, 0.01) { 0.01 } else { 1.0 }
   count * probability <= 1.0 + 1e-12 and (count + unit) * probability >= 1.0 - 1e-12
 }
 
@@ -184,7 +187,7 @@ test "each year is printed with its weakest section's risk, and marked if it's o
     expect shows_odds(row[1], probability)
     expect shows_money(row[2], probability * study.flood_damage * growth)
     expect row[4..].join("")
-      == if probability > study.max_flood_probability { "OVER LIMIT" } else { "" }
+      == if model_exceeds(probability, study.max_flood_probability) { "OVER LIMIT" } else { "" }
   }
 }
 
@@ -192,7 +195,7 @@ test "the verdict counts the years over the limit, and names each cap that's too
   (study, schedule) = random_plan(seed)
   limit = study.max_flood_probability
   years = List.filled_by(12, year => year)
-  over = years.filter(year => model_weakest(study, schedule, year).1 > limit)
+  over = years.filter(year => model_exceeds(model_weakest(study, schedule, year).1, limit))
   var expected = if over.first() is some(first) {
     "NOT ACCEPTABLE: the flood probability is over the limit of {odds(limit)}"
       + " in {over.size.with_noun("year", "years")}, first in {2030 + first}."
@@ -202,8 +205,9 @@ test "the verdict counts the years over the limit, and names each cap that's too
 
   for section in study.sections {
     steps = (section.max_height_cm - section.height_cm) / 20
-    first =
-      years.find_where(year => model_probability(study, section, steps, year) > limit) else continue
+    first = years.find_where(
+      year => model_exceeds(model_probability(study, section, steps, year), limit)
+    ) else continue
     short_cm = (section.max_height_cm - section.height_cm) % 20
     top = if short_cm == 0 {
       "its cap"
@@ -274,13 +278,31 @@ test "the printed costs are the model's, and so is what joint works save" (seed:
   expect shows_money(saving, built_apart - built)
 }
 
-test "odds of 1 in n are exact, and the least bit more risk shows" (seed: u32) {
+test "odds within a trillionth of 1 in n are given as that, and any more risk shows" (seed: u32) {
   var rng = random.new(seed)
   for digits in 1..12 {
     count = 101 + rng.below(Int(10).pow(digits))
-    expect odds(1.0 / F64(count)) == "1 in {count.with_commas()}"
-    expect odds((1.0 / F64(count)).nextafter(1.0)) == "1 in {(count - 1).with_commas()}"
+    for error in [-0.999e-12, 0.0, 0.999e-12] {
+      expect odds((1.0 + error) / F64(count)) == "1 in {count.with_commas()}"
+    }
+
+    expect odds((1.0 + 1.001e-12) / F64(count)) == "1 in {(count - 1).with_commas()}"
   }
+}
+
+test "odds with decimals have the same margin" {
+  for hundredths in 101..10_000 {
+    figure = F64(hundredths) / 100.0
+    expect odds((1.0 + 0.999e-12) / figure) == "1 in {figure.to_fixed(2)}"
+    expect odds((1.0 + 1.001e-12) / figure) == "1 in {(figure - 0.01).to_fixed(2)}"
+  }
+}
+
+test "the margin holds where odds gain decimals, and where they get too long to print" {
+  expect odds(0.01 * (1.0 + 0.999e-12)) == "1 in 100"
+  expect odds(0.01 * (1.0 + 1.001e-12)) == "1 in 99.99"
+  expect odds(1e-12 * (1.0 + each(-0.999e-12, -1e-15, 0.0, 1e-15))) == "1 in 1,000,000,000,000"
+  expect odds(1e-12 * (1.0 - 1.001e-12)) == "under 1 in 1,000,000,000,000"
 }
 
 test "the random plans have ties, many periods, caps, joint works and both verdicts" {
@@ -328,7 +350,88 @@ test "at the height that the verdict gives, a section goes over the limit in tha
 
     first = List
       .filled_by(12, year => model_probability(study, Section { ..section, height_cm }, 0, year))
-      .find_where(probability => probability > study.max_flood_probability)
+      .find_where(probability => model_exceeds(probability, study.max_flood_probability))
     expect first is some(year) and line.ends_with("is over the limit in {2030 + year}.")
+  }
+}
+
+// Only the limit calls for a raise here, and waiting always saves money. So the cheapest schedule
+// has each section as low as the limit allows in every year.
+fn limit_only_study(sections: [Section], limit: F64) -> Study {
+  Study {
+    ..sample_study(),
+    discount_rate_percent: 4.0,
+    flood_damage: 0.0,
+    max_flood_probability: limit,
+    step_cm: 1,
+    min_years_between_raises: 0,
+    setup_cost: 0.0,
+    sections: sections.map(section => Section { ..section, fixed_cost: 0.0 }),
+  }
+}
+
+// Strengths are in whole millimeters, so nothing that's expected is rounded.
+test "a study in round numbers gets the schedule and the verdict that whole numbers give" (
+  seed: u32,
+) {
+  var rng = random.new(seed)
+  (tenfold, tens) = (10 + 10 * rng.below(10), 2 + rng.below(6))
+  (needed, sea_rise) = (10 * tenfold * tens, [0, 2, 4, 5, 10][rng.below(5)])
+  starts = List.filled_by(3, _ => needed - 10 * rng.below(3))
+  tops = starts.map(start => start + 10 + 10 * rng.below(5))
+  sections = List.filled_by(3, at => {
+    section = section_of_strength(edit rng, "S{at}", starts[at] / 10, tenfold)
+    Section { ..section, max_height_cm: section.height_cm + (tops[at] - starts[at]) / 10 }
+  })
+
+  study = Study {
+    ..limit_only_study(sections, F64.from_decimal(1, -tens)),
+    sea_rise_cm_per_year: F64(sea_rise) / 10.0,
+  }
+
+  schedule = best_schedule(study)
+  text = report(study, schedule)
+  lowest_top = tops.min() else panic("no sections")
+  needs = List.filled_by(6, year => needed + sea_rise * year)
+  expect text.starts_with("Acceptable") == (lowest_top >= needs[5])
+  for at, start in starts {
+    expect schedule[at] == needs.map(need => max(min(need, lowest_top) - start, 0).ceil_div(10))
+    named = text.cut_text("Even at its cap, S{at} is over the limit in ").1?.first_bytes(4).to_int()
+    expect named == needs.find_where(need => need > tops[at]).map(year => 2030 + year)
+  }
+
+  for year, row in rows_under(text, "Yearly risk")[1..] {
+    expect row.has("OVER LIMIT") == (needs[year] > lowest_top)
+    if [0, 1, 2].map(at => starts[at] + 10 * schedule[at][year]).min() == needs[year] {
+      expect row[1] == "1 in {Int(10).pow(tens).with_commas()}"
+    }
+  }
+}
+
+// Each height's risk is a whole number of notches over the limit, and three notches fit the margin.
+test "the margin is given once, from the limit or else from the weakest cap" (seed: u32) {
+  var rng = random.new(seed)
+  limit = F64(0.1).pow(1.0 + 8.0 * rng.float())
+  notches = List.filled_by(3, _ => List.filled_by(4, _ => rng.below(14)).sorted().reversed())
+  sections = List.filled_by(3, at => Section {
+    ..sample_section("S{at}"),
+    max_height_cm: 503,
+    failure_curve: List.filled_by(4, steps => Point {
+      height_cm: 500 + steps,
+      probability: limit * (1.0 + F64(notches[at][steps]) * 0.3e-12),
+    }),
+  })
+
+  study = limit_only_study(sections, limit)
+  schedule = best_schedule(study)
+  text = report(study, schedule)
+  weakest_cap = notches.map(by_steps => by_steps[3]).max() else panic("no sections")
+  is_kept = weakest_cap <= 3
+  most = if is_kept { 3 } else { weakest_cap + 3 }
+  expect text.starts_with("Acceptable") == is_kept
+  expect text.count("OVER LIMIT") == if is_kept { 0 } else { 6 }
+  for at, by_steps in notches {
+    expect schedule[at].all(steps => steps == by_steps.find_where(notch => notch <= most))
+    expect text.contains("Even at its cap, S{at}") == (by_steps[3] > 3)
   }
 }

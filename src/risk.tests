@@ -1,6 +1,8 @@
 import random
 import ./curve { Point }
-import ./samples { is_about, random_curve, random_schedule, sample_section, sample_study }
+import ./samples {
+  is_about, random_curve, random_schedule, sample_section, sample_study, section_of_strength,
+}
 
 // North is raised first, and South overtakes it two years later.
 fn leapfrog() -> Schedule { [[0, 1, 1, 1, 1, 1], [0, 0, 0, 2, 2, 2]] }
@@ -19,10 +21,31 @@ test "a period ends when another section becomes the weakest" {
   ]
 }
 
-test "a risk that equals the limit is acceptable, and the least bit more isn't" {
+test "a risk that equals the limit is acceptable, and over a trillionth more isn't" {
   expect is_acceptable(sample_study(), leapfrog())
-  stricter = Study { ..sample_study(), max_flood_probability: F64(0.001).nextafter(0.0) }
+  stricter = Study { ..sample_study(), max_flood_probability: 0.001 * (1.0 - 1.001e-12) }
   expect not is_acceptable(stricter, leapfrog())
+}
+
+fn accepts(probability: F64, limit: F64) -> Bool {
+  failure_curve = [500, 550].map(height_cm => Point { height_cm, probability })
+  north = Section { ..sample_section("North"), failure_curve }
+  study = Study { ..sample_study(), max_flood_probability: limit, sections: [north] }
+  is_acceptable(study, [List.filled(6, 0)])
+}
+
+// A float is a whole number times a power of two, so whole numbers say just where the margin ends.
+test "the margin ends at a trillionth of any limit, to the last bit" (seed: u32) {
+  var rng = random.new(seed)
+  for bits in 1..=52 {
+    units = 1 + rng.below(3 << (bits - 1))
+    most = units + units / 1_000_000_000_000
+    for power in [-53, -53 - rng.below(1000), -1074] {
+      limit = F64(units).ldexp(power)
+      expect accepts(F64(most).ldexp(power), limit)
+      expect not accepts(F64(most + 1).ldexp(power), limit)
+    }
+  }
 }
 
 test "one bad year in one section is enough, whether it's the first or the last" {
@@ -81,23 +104,6 @@ test "equally safe sections at different heights don't take turns as the weakest
   study = Study { ..sample_study(), sea_rise_cm_per_year: 0.8, sections }
   expect periods(yearly_risks(study, List.filled(2, List.filled(6, 0))))
     == [Period { first: 0, last: 5, weakest: 0 }]
-}
-
-// A section's strength is how far it stands above the height at which it would be sure to fail.
-// Each `tenfold` centimeters of that cut its risk by ten, whichever two points its curve is given
-// by.
-fn section_of_strength(edit rng: random.Rng, name: Str, strength: Int, tenfold: Int) -> Section {
-  foot = rng.below(3000) - 1000
-  first = rng.below(5)
-  Section {
-    ..sample_section(name),
-    height_cm: foot + strength,
-    max_height_cm: foot + strength + 200,
-    failure_curve: [first, first + 1 + rng.below(3)].map(tens => Point {
-      height_cm: foot + tens * tenfold,
-      probability: F64.from_decimal(1, -tens),
-    }),
-  }
 }
 
 test "the weakest section is the one that whole numbers give, however the curves are written" (

@@ -63,6 +63,28 @@ pub fn random_curve(edit rng: random.Rng) -> Curve {
   points
 }
 
+// A section's strength is how far it stands above the height at which it would be sure to fail.
+// Each `tenfold` centimeters of that cut its risk by ten, whichever two points its curve is given
+// by.
+pub fn section_of_strength(
+  edit rng: random.Rng,
+  name: Str,
+  strength: Int,
+  tenfold: Int,
+) -> Section {
+  foot = rng.below(3000) - 1000
+  first = rng.below(5)
+  Section {
+    ..sample_section(name),
+    height_cm: foot + strength,
+    max_height_cm: foot + strength + 200,
+    failure_curve: [first, first + 1 + rng.below(3)].map(tens => Point {
+      height_cm: foot + tens * tenfold,
+      probability: F64.from_decimal(1, -tens),
+    }),
+  }
+}
+
 // Makes a study in which raising is often worthwhile, and the limit is sometimes out of reach.
 pub fn random_study(seed: u32, section_count: Size, years: Size, most_steps: Size) -> Study {
   var rng = random.new(seed), sections = List<Section>()

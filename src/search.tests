@@ -40,7 +40,10 @@ test "the strictest limit that any schedule can keep is kept" (seed: u32) {
   strictest = Study { ..ring, max_flood_probability: worst.probability }
   expect is_acceptable(strictest, best_schedule(strictest))
 
-  too_strict = Study { ..ring, max_flood_probability: worst.probability.nextafter(0.0) }
+  in_margin = Study { ..ring, max_flood_probability: worst.probability * (1.0 - 0.999e-12) }
+  expect is_acceptable(in_margin, best_schedule(in_margin))
+
+  too_strict = Study { ..ring, max_flood_probability: worst.probability * (1.0 - 1.001e-12) }
   expect not is_any_pair_acceptable(too_strict)
 }
 
