@@ -74,14 +74,22 @@ pub fn yearly_risks(study: Study, schedule: Schedule) -> List<YearRisk> {
   List.filled_by(study.year_count(), year => risk_in(study, schedule, year))
 }
 
+// A probability may pass a limit by a trillionth of it. The claims have this margin to themselves,
+// so that a change to the code's can't loosen them.
+pub spec fn is_within(probability: F64, limit: F64) -> Bool {
+  (probability - limit) * 1e12 <= limit
+}
+
 pub fn YearRisk.breaks_limit(self, study: Study) -> Bool {
+  claim result == not is_within(@probability, study.max_flood_probability)
+
   @probability > study.max_flood_probability
 }
 
 pub spec fn keeps_limit(study: Study, schedule: Schedule) -> Bool {
   every year in 0..study.year_count() {
     every at in 0..study.sections.size {
-      section_probability(study, schedule, at, year) <= study.max_flood_probability
+      is_within(section_probability(study, schedule, at, year), study.max_flood_probability)
     }
   }
 }
@@ -99,10 +107,18 @@ pub fn is_acceptable(study: Study, schedule: Schedule) -> Bool {
 // This is the limit, except in a year when the caps put it out of reach. The ring then has to be as
 // safe as the caps allow.
 pub fn allowed_probability(study: Study, year: Size) -> Probability {
-  claim every section in study.sections { probability_at_cap(study, section, year) <= result }
+  claim every section in study.sections {
+    is_within(probability_at_cap(study, section, year), result)
+  }
+
+  claim result == study.max_flood_probability
+    or every section in study.sections { probability_at_cap(study, section, year) <= result }
   claim result == study.max_flood_probability
     or any section in study.sections { probability_at_cap(study, section, year) == result }
   claim result >= study.max_flood_probability
+
+  // A cap that keeps the limit doesn't move it, or another section could use the margin twice.
+  claim result == study.max_flood_probability or not is_within(result, study.max_flood_probability)
 
   var allowed: Probability = study.max_flood_probability
   for section in study.sections {
@@ -120,7 +136,7 @@ pub fn probability_at_cap(study: Study, section: Section, year: Size) -> Probabi
 pub spec fn caps_keep_limit(study: Study) -> Bool {
   every year in 0..study.year_count() {
     every section in study.sections {
-      probability_at_cap(study, section, year) <= study.max_flood_probability
+      is_within(probability_at_cap(study, section, year), study.max_flood_probability)
     }
   }
 }
@@ -150,7 +166,7 @@ pub fn allowed_probabilities(study: Study) -> List<F64> {
 pub spec fn is_safe_enough(study: Study, schedule: Schedule) -> Bool {
   every year in 0..study.year_count() {
     every at in 0..study.sections.size {
-      section_probability(study, schedule, at, year) <= allowed_probability(study, year)
+      is_within(section_probability(study, schedule, at, year), allowed_probability(study, year))
     }
   }
 }

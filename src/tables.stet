@@ -1,5 +1,5 @@
 // The numbers that the search needs again and again, worked out once.
-import ./risk { allowed_probabilities, is_safe_enough, probability_at_cap }
+import ./risk { allowed_probabilities, is_safe_enough, is_within, probability_at_cap }
 import ./schedule { Schedule, is_buildable, is_raised_in, steps_before }
 import ./study { Section, Study }
 
@@ -41,7 +41,7 @@ pub fn highest_schedule(study: Study) -> Schedule {
 fn top_steps(study: Study, section: Section, allowed: [F64]) -> Size {
   claim result <= study.steps_to_cap(section)
   claim result == study.steps_to_cap(section) or every year in 0..allowed.size {
-    study.probability_after(section, result, year) <= allowed[year]
+    is_within(study.probability_after(section, result, year), allowed[year])
   }
 
   for steps in 0..study.steps_to_cap(section) {
