@@ -77,6 +77,13 @@ centimeters. Money is in any one unit, such as millions of euros, at constant pr
 | `fixed_cost` | The section's own cost for each raise. The default is 0. |
 | `cost_growth_percent_per_cm` | How much dearer a whole raise gets for each centimeter that it ends above the present height. It compounds, and the default is 0. |
 
+## The limit
+A probability is over the limit only if it exceeds it by **more than a trillionth (1e-12) of the
+limit**. So a dike that's exactly at the limit keeps it despite rounding, and 0.0010000000001 still
+breaks a limit of 0.001. The margin is fixed, and the schedule, the report and the exit code all go
+by it. In a year when the caps put the limit out of reach, the ring is as safe as they allow, to the
+same margin. Odds are rounded down, unless they're within that margin of the nearest figure.
+
 ## How it searches
 Dynamic programming gives one section its cheapest schedule while the others keep theirs. The same
 method tries joint works for the whole ring, for each pair of sections, for all but one, and for the
@@ -102,13 +109,15 @@ with the square of the steps that are worth trying. If `cost_per_cm` is 0 they a
 a section a real cap: the example then takes 90 seconds with caps of 9,999 cm and steps of 1 cm.
 
 ## What's proved, and what's tested
-These are proved for every study that gets a report:
+These are proved for every study that gets a report, with the limit's margin of a trillionth:
 - The report begins with "Acceptable" exactly when every section is within the limit in every year.
   Apart from `--help`, exit codes 0 and 1 come only after the report of the given study is printed
   in full. Then 0 means that the limit is kept, and 1 that it's broken.
 - If raising every section to its cap would keep the limit, the schedule keeps it too. It also does
   if any other schedule would, provided that no section is safer below its cap than at it. That
   proviso is only tested.
+- In each year the ring is within the limit, unless a section is over it even at its cap. The ring
+  is then within the same margin of the weakest such section at its cap.
 - Take a section's height in a year, less the sea's rise so far. The section is never counted as
   safer than a point of its curve above that height, or likelier to fail than one below it.
 - The calendar has every raise of the schedule once, in order of year. Heights never fall or pass
@@ -126,6 +135,9 @@ show that the program finishes, or that it never panics. These are only tested, 
 separate, plain model:
 - **The failure probability** between and beyond a curve's points. That a higher dike is never
   likelier to fail there is tried on generated curves, from flat to sheer.
+- **That rounding stays within the margin.** The proofs take each probability as it's computed.
+  Studies in round numbers are compared with whole-number arithmetic, for the schedule, the verdict,
+  the "Even at" lines, the OVER LIMIT marks and the odds.
 - **The costs and the printing.** Each part of the report is compared with the model on generated
   schedules, which have ties, many periods, capped sections and joint works.
 - **How cheap the schedule is.** The tests try every schedule of small rings, and use an exact solver

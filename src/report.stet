@@ -6,7 +6,7 @@ import ./calendar {
 }
 import ./curve { Probability }
 import ./risk {
-  YearRisk, is_acceptable, keeps_limit, periods, probability_at_cap, total_expected_damage,
+  YearRisk, is_acceptable, is_over, keeps_limit, periods, probability_at_cap, total_expected_damage,
   yearly_risks,
 }
 import ./schedule { Schedule, is_buildable }
@@ -57,7 +57,7 @@ fn low_cap_line(study: Study, section: Section) -> Text? {
   }
 
   for year in 0..study.year_count() {
-    if probability_at_cap(study, section, year) > study.max_flood_probability {
+    if is_over(probability_at_cap(study, section, year), study.max_flood_probability) {
       return "Even at {top}, {section.name} is over the limit in {study.first_year + year}.\n"
     }
   }
@@ -167,11 +167,14 @@ fn risk_part(study: Study, risks: [YearRisk]) -> Text {
 fn money(amount: F64) -> Text { amount.to_fixed(2).with_commas() }
 
 // Writes a probability as "1 in 2,000", with two decimals if it's likelier than 1 in 100. The
-// number is rounded down, so that a risk never looks smaller than it is.
+// number is rounded down, so that a risk never looks smaller than it is, beyond the limit's margin.
 fn odds(probability: Probability) -> Text {
-  if probability < 1.0 / F64(longest_odds) { return "under 1 in {longest_odds.with_commas()}" }
-  (places, scale) = if probability > 0.01 { (2, 100.0) } else { (0, 1.0) }
-  nearest = (scale / probability).round()
-  count = if probability > scale / nearest { nearest - 1.0 } else { nearest }
+  if is_over(1.0 / F64(longest_odds), probability) {
+    return "under 1 in {longest_odds.with_commas()}"
+  }
+
+  (places, scale) = if is_over(probability, 0.01) { (2, 100.0) } else { (0, 1.0) }
+  nearest = min((scale / probability).round(), F64(longest_odds))
+  count = if is_over(probability, scale / nearest) { nearest - 1.0 } else { nearest }
   "1 in {(count / scale).to_fixed(places).with_commas()}"
 }

@@ -80,10 +80,22 @@ pub spec fn is_within(probability: F64, limit: F64) -> Bool {
   (probability - limit) * 1e12 <= limit
 }
 
+pub proof fn lower_stays_within(limit: Probability) {
+  claim every higher: Probability {
+    every lower: Probability {
+      if lower <= higher and is_within(higher, limit) { is_within(lower, limit) }
+    }
+  }
+}
+
+// Rounding can take a probability a little past a limit that it equals, so it's only over by more
+// than a trillionth. Near the limit this form is exact, which `limit * (1.0 + 1e-12)` isn't.
+pub fn is_over(probability: F64, limit: F64) -> Bool { not ((probability - limit) * 1e12 <= limit) }
+
 pub fn YearRisk.breaks_limit(self, study: Study) -> Bool {
   claim result == not is_within(@probability, study.max_flood_probability)
 
-  @probability > study.max_flood_probability
+  is_over(@probability, study.max_flood_probability)
 }
 
 pub spec fn keeps_limit(study: Study, schedule: Schedule) -> Bool {
@@ -97,6 +109,7 @@ pub spec fn keeps_limit(study: Study, schedule: Schedule) -> Bool {
 pub fn is_acceptable(study: Study, schedule: Schedule) -> Bool {
   claim result == keeps_limit(study, schedule)
 
+  proof lower_stays_within(study.max_flood_probability)
   for year in 0..study.year_count() {
     if risk_in(study, schedule, year).breaks_limit(study) { return false }
   }
@@ -120,13 +133,16 @@ pub fn allowed_probability(study: Study, year: Size) -> Probability {
   // A cap that keeps the limit doesn't move it, or another section could use the margin twice.
   claim result == study.max_flood_probability or not is_within(result, study.max_flood_probability)
 
-  var allowed: Probability = study.max_flood_probability
+  limit = study.max_flood_probability
+  var reachable: Probability = limit
   for section in study.sections {
     lowest = probability_at_cap(study, section, year)
-    if lowest > allowed { allowed = lowest }
+    if lowest > reachable { reachable = lowest }
   }
 
-  allowed
+  prove every section in study.sections { probability_at_cap(study, section, year) <= reachable }
+  proof lower_stays_within(limit)
+  if is_over(reachable, limit) { reachable } else { limit }
 }
 
 pub fn probability_at_cap(study: Study, section: Section, year: Size) -> Probability {
@@ -175,7 +191,8 @@ pub fn check_safety(study: Study, schedule: Schedule) -> Bool {
   claim result == is_safe_enough(study, schedule)
 
   for year in 0..study.year_count() {
-    if risk_in(study, schedule, year).probability > allowed_probability(study, year) {
+    proof lower_stays_within(allowed_probability(study, year))
+    if is_over(risk_in(study, schedule, year).probability, allowed_probability(study, year)) {
       return false
     }
   }

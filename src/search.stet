@@ -4,6 +4,7 @@ import ./climb { cheapest_climb }
 import ./ladder { Ladder }
 import ./risk {
   can_keep_limit, caps_are_safest, caps_keep_limit, check_safety, is_safe_enough, keeps_limit,
+  lower_stays_within,
 }
 import ./schedule { Schedule, check_schedule, is_buildable, is_raised_in, steps_before }
 import ./study { Study }
@@ -33,6 +34,7 @@ pub fn best_schedule(study: Study) -> Schedule {
   claim if can_keep_limit(study) and caps_are_safest(study) { keeps_limit(study, result) }
 
   // The caps keep any limit that some schedule does.
+  proof lower_stays_within(study.max_flood_probability)
   prove if can_keep_limit(study) and caps_are_safest(study) { caps_keep_limit(study) }
 
   tables = Tables(study)

@@ -1,5 +1,5 @@
 // The numbers that the search needs again and again, worked out once.
-import ./risk { allowed_probabilities, is_safe_enough, is_within, probability_at_cap }
+import ./risk { allowed_probabilities, is_over, is_safe_enough, is_within, probability_at_cap }
 import ./schedule { Schedule, is_buildable, is_raised_in, steps_before }
 import ./study { Section, Study }
 
@@ -74,7 +74,7 @@ fn is_high_enough(study: Study, section: Section, steps: Size, allowed: [F64]) -
     probability = study.probability_after(section, steps, year)
     lowest = probability_at_cap(study, section, year)
     preventable += (probability - lowest) * study.damage_in(year) * study.discount(year)
-    if not (probability <= allowed[year]) { return false }
+    if is_over(probability, allowed[year]) { return false }
     if preventable > step_cost * study.discount(year) { return false }
   }
 
@@ -89,7 +89,11 @@ pub fn Tables.raise_cost(self, at: Size, from: Size, to: Size) -> F64 {
 
 // Returns a year's discounted expected damage, or infinity if its probability isn't allowed.
 pub fn Tables.damage(self, year: Size, probability: F64) -> F64 {
-  if probability > @allowed[year] { F64.infinity() } else { probability * @flood_cost[year] }
+  if is_over(probability, @allowed[year]) {
+    F64.infinity()
+  } else {
+    probability * @flood_cost[year]
+  }
 }
 
 // Returns what the search minimizes: construction plus expected damage, discounted.
