@@ -119,3 +119,24 @@ test "the weakest section is the one that whole numbers give, however the curves
     expect risk.weakest == [0, 1, 2, 3].find_min_by(at => strengths[at] + 50 * schedule[at][year])
   }
 }
+
+// Each millimeter of sea makes a flood ten times likelier, so 2031's risk is exactly 1e-9.
+test "a dike on a sheer curve keeps a limit that it's exactly at" {
+  north = Section {
+    ..section_at("North", 650),
+    failure_curve: [
+      Point { height_cm: 649, probability: 0.1 },
+      Point { height_cm: 650, probability: 1e-11 },
+    ],
+  }
+
+  study = Study {
+    ..sample_study(),
+    last_year: 2031,
+    sea_rise_cm_per_year: 0.2,
+    max_flood_probability: 1e-9,
+    sections: [north],
+  }
+
+  expect is_acceptable(study, [[0, 0]])
+}
