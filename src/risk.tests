@@ -140,3 +140,31 @@ test "a dike on a sheer curve keeps a limit that it's exactly at" {
 
   expect is_acceptable(study, [[0, 0]])
 }
+
+test "rounding takes under a tenth of the margin, however high the dike or steep its curve" (
+  seed: u32,
+) {
+  var rng = random.new(seed)
+  for digits in 1..=9 {
+    height_cm = rng.below(2 * Int(10).pow(digits)) - Int(10).pow(digits)
+    (tens_per_mm, sea_rise_mm) = (1 + rng.below(2), rng.below(9) - 2)
+    north = Section {
+      ..section_at("North", height_cm),
+      failure_curve: [
+        Point { height_cm: height_cm - 3, probability: 1.0 },
+        Point { height_cm: height_cm - 2, probability: F64.from_decimal(1, -10 * tens_per_mm) },
+      ],
+    }
+
+    study = Study {
+      ..sample_study(),
+      sea_rise_cm_per_year: F64(sea_rise_mm) / 10.0,
+      sections: [north],
+    }
+
+    for year, risk in yearly_risks(study, [List.filled(6, 0)]) {
+      exact = F64.from_decimal(1, (sea_rise_mm * year - 30) * tens_per_mm)
+      expect risk.probability.is_near(exact, exact * 1e-13)
+    }
+  }
+}
