@@ -137,7 +137,8 @@ separate, plain model:
   likelier to fail there is tried on generated curves, from flat to sheer.
 - **That rounding stays within the margin.** The proofs take each probability as it's computed.
   Studies in round numbers are compared with whole-number arithmetic, for the schedule, the verdict,
-  the "Even at" lines, the OVER LIMIT marks and the odds.
+  the "Even at" lines, the OVER LIMIT marks and the odds. So are probabilities on sheer curves, at
+  heights of up to a billion centimeters.
 - **The costs and the printing.** Each part of the report is compared with the model on generated
   schedules, which have ties, many periods, capped sections and joint works.
 - **How cheap the schedule is.** The tests try every schedule of small rings, and use an exact solver

@@ -17,16 +17,17 @@ pub type Curve = List<Point>
 
 // Between two points, each centimeter cuts the probability by the same factor. The first and last
 // stretches continue past the ends of the curve.
-pub fn probability_at(curve: Curve, height_cm: F64) -> Probability {
+pub fn probability_at(curve: Curve, crest_cm: F64, sea_rise_cm: F64 = 0.0) -> Probability {
   // A dike is never safer than a point above it, or likelier to fail than a point below it.
   claim every point in curve {
-    if height_cm <= F64(point.height_cm) { result >= point.probability }
+    if crest_cm - sea_rise_cm <= F64(point.height_cm) { result >= point.probability }
   }
 
   claim every point in curve {
-    if height_cm >= F64(point.height_cm) { result <= point.probability }
+    if crest_cm - sea_rise_cm >= F64(point.height_cm) { result <= point.probability }
   }
 
+  height_cm = crest_cm - sea_rise_cm
   at = curve.find_last_where(point => F64(point.height_cm) <= height_cm) else 0
   anchor = curve[at]
   if height_cm == F64(anchor.height_cm) { return anchor.probability }
@@ -34,7 +35,9 @@ pub fn probability_at(curve: Curve, height_cm: F64) -> Probability {
   stretch = min(at, curve.size - 2)
   low = curve[stretch]
   high = curve[stretch + 1]
-  spans = (height_cm - F64(anchor.height_cm)) / F64(high.height_cm - low.height_cm)
+
+  // The sea comes off last, since `height_cm` has lost digits of it that matter on a steep curve.
+  spans = (crest_cm - F64(anchor.height_cm) - sea_rise_cm) / F64(high.height_cm - low.height_cm)
   scaled = anchor.probability * (high.probability / low.probability).pow(spans)
 
   // Far enough below the curve, failure is certain.

@@ -91,7 +91,7 @@ pub fn Study.failure_probability(
   height_cm: Int,
   year: Size,
 ) -> Probability {
-  probability_at(section.failure_curve, F64(height_cm) - @sea_rise_cm_per_year * F64(year))
+  probability_at(section.failure_curve, F64(height_cm), @sea_rise_cm_per_year * F64(year))
 }
 
 pub fn Study.probability_after(self, section: Section, steps: Size, year: Size) -> Probability {
