@@ -88,7 +88,9 @@ fn rung_damage(tables: Tables, ladder: Ladder, rung: Size, around: Surroundings)
     }
   }
 
-  List.filled_by(ring.size, year => tables.damage(year, ring[year]))
+  // Each probability turns into its damage in place, since a second list slows the search.
+  for year in 0..ring.size { ring[year] = tables.damage(year, ring[year]) }
+  ring
 }
 
 // Returns the first year in which works may follow those of `year`, or else the end of the study.
