@@ -92,6 +92,7 @@ strongest and the weakest sections of each work. The search ends when nothing he
 **It may miss the cheapest schedule, and nothing bounds by how much.** This is how it did against an
 exact solver on made-up rings. Those of eight or more are small rings with their sections cut into
 equal parts, since other large ones are beyond that solver's reach. Other rings may do worse.
+Every row was measured with the search as it is now.
 
 | Sections | Years | Minimum gap | Rings | Missed the cheapest | Worst miss seen |
 |-|-|-|-|-|-|
