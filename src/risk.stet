@@ -132,6 +132,9 @@ pub fn allowed_probability(study: Study, year: Size) -> Probability {
 
   // A cap that keeps the limit doesn't move it, or another section could use the margin twice.
   claim result == study.max_flood_probability or not is_within(result, study.max_flood_probability)
+  claim if year < study.year_count() and caps_keep_limit(study) {
+    identical(result, study.max_flood_probability)
+  }
 
   limit = study.max_flood_probability
   var reachable: Probability = limit

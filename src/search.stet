@@ -34,8 +34,9 @@ pub fn best_schedule(study: Study) -> Schedule {
   claim if can_keep_limit(study) and caps_are_safest(study) { keeps_limit(study, result) }
 
   // The caps keep any limit that some schedule does.
-  proof lower_stays_within(study.max_flood_probability)
-  prove if can_keep_limit(study) and caps_are_safest(study) { caps_keep_limit(study) }
+  prove if can_keep_limit(study) and caps_are_safest(study) { caps_keep_limit(study) } by {
+    lower_stays_within(study.max_flood_probability)
+  }
 
   tables = Tables(study)
   start = highest_schedule(study)
