@@ -58,6 +58,7 @@ fn main() -> u8 {
   ring = study.read(source) catch problem {
     return match problem {
       :malformed(e) => stop(:bad_input, "{e}")
+      :bad_raises(section, reason) => stop(:bad_input, "{section}: {reason}")
       :amounts_too_large =>
         stop(:bad_input, "the amounts grow too large: check the rates, the years and the caps")
     }

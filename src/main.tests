@@ -2,7 +2,7 @@
 import json
 import server/scenarios { CommandResult, run_command, start_command }
 import ./curve { Point }
-import ./samples { sample_section, sample_study }
+import ./samples { decided_section, sample_section, sample_study }
 
 // The sea rises so fast that both sections need one step in the fourth year.
 fn rising_sea() -> study.Study {
@@ -365,4 +365,54 @@ test "a dike that's barely over the limit is raised" with scenarios {
     2031         1 in 1,584             6.31  North
 
     """)
+}
+
+// Fails once in 1,000 years at `limit_cm`, and ten times as often a meter lower.
+fn gentle_section(name: Str, limit_cm: Int, decided: [(Int, Int)]) -> study.Section {
+  study.Section {
+    ..decided_section(name, decided),
+    failure_curve: [
+      Point { height_cm: limit_cm - 100, probability: 0.01 },
+      Point { height_cm: limit_cm, probability: 0.001 },
+    ],
+    cost_per_cm: 0.5,
+  }
+}
+
+fn north(decided: [(Int, Int)]) -> study.Section {
+  study.Section { ..gentle_section("North", 500, decided), height_cm: 530, max_height_cm: 630 }
+}
+
+fn south(decided: [(Int, Int)]) -> study.Section {
+  study.Section { ..gentle_section("South", 600, decided), height_cm: 645, max_height_cm: 725 }
+}
+
+// Unless they're raised, North goes over the limit in 2034, and South in 2036.
+fn eight_years(take sections: List<study.Section>) -> study.Study {
+  study.Study {
+    ..sample_study(),
+    last_year: 2037,
+    sea_rise_cm_per_year: 8.0,
+    economic_growth_percent: 2.0,
+    discount_rate_percent: 4.0,
+    flood_damage: 3000.0,
+    step_cm: 20,
+    sections,
+  }
+}
+
+test "raises that conflict are refused by their section's name, with exit code 2" with scenarios {
+  hasty = eight_years([north([]), study.Section { ..south([(2031, 20)]), last_raised_year: 2029 }])
+  too_high = eight_years([north([(2031, 60), (2035, 60)]), south([])])
+  with_tool(() => {
+    expect run_command("-", input: json.encode(hasty)) == CommandResult {
+      exit_code: 2,
+      stderr: "dike: South: the raises in 2029 and 2031 are closer than the minimum gap of 3 years\n",
+    }
+
+    expect run_command("-", input: json.encode(too_high)) == CommandResult {
+      exit_code: 2,
+      stderr: "dike: North: the decided raises take it to 650 cm, past its cap of 630 cm\n",
+    }
+  })
 }

@@ -1,7 +1,7 @@
 // Studies for the tests of every module.
 import random
 import ./curve { Curve, Point }
-import ./study { Section, Study }
+import ./study { DecidedRaise, Section, Study }
 
 // A section at 500 cm that fails once in 1,000 years, and ten times less often for each 50 cm more.
 pub fn sample_section(name: Str) -> Section {
@@ -18,7 +18,13 @@ pub fn sample_section(name: Str) -> Section {
   }
 }
 
-// Two such sections for six years, in a world where nothing changes.
+// The same, with decided raises, each a year and its centimeters.
+pub fn decided_section(name: Str, raises: [(Int, Int)]) -> Section {
+  decided_raises = raises.map(((year, raise_cm)) => DecidedRaise { year, raise_cm })
+  Section { ..sample_section(name), decided_raises }
+}
+
+// Two sample sections for six years, in a world where nothing changes.
 pub fn sample_study() -> Study {
   Study {
     first_year: 2030,

@@ -2,6 +2,7 @@
 // building. In the code, a year is counted from 0, which is the study's first year.
 import json { Json }
 import unicode
+import ./conflict { conflict_in, has_no_conflict }
 import ./curve { Centimeters, Curve, Probability, PositiveProbability, probability_at }
 
 pub type CalendarYear = Int where 0 <= it <= 9999
@@ -14,6 +15,9 @@ pub type Name = Text
   where not unicode.trim(visible(it)).is_empty(), "can't be blank",
     not it.chars.any(letter => letter.is_unsafe_to_print()), "can't hold control characters"
 
+// Like the other years that the analyst enters, this one isn't counted from the study's first.
+pub data DecidedRaise is Json { year: CalendarYear, raise_cm: Centimeters }
+
 pub data Section is Json {
   name: Name,
   height_cm: Centimeters,
@@ -22,6 +26,8 @@ pub data Section is Json {
   cost_per_cm: Money,
   fixed_cost: Money = 0.0,
   cost_growth_percent_per_cm: Surcharge = 0.0,
+  last_raised_year: CalendarYear? = none,
+  decided_raises: List<DecidedRaise> = [],  // in any order
 } where height_cm <= max_height_cm, "max_height_cm is below height_cm"
 
 pub type Sections = List<Section>
@@ -39,21 +45,43 @@ pub data Study is Json {
   step_cm: Centimeters,
   min_years_between_raises: Int,
   setup_cost: Money = 0.0,
+  first_open_year: CalendarYear = 0,
   sections: Sections,
 }
   where first_year <= last_year, "last_year is before first_year",
     step_cm >= 1, "step_cm must be at least 1",
     min_years_between_raises >= 0, "min_years_between_raises can't be negative"
 
-pub type BadStudy = malformed(json.Error) | amounts_too_large
+pub type BadStudy =
+  | malformed(json.Error)
+  | bad_raises(section: Text, reason: Text)
+  | amounts_too_large
 
 pub fn read(source: [u8]) -> Study {
+  claim if succeeds { has_no_conflict(result) }
+
   study = json.decode_strict<Study>(source, accepts_non_finite: false) catch e {
+    if owner_of_raises(source, e.path) is some(name) { fail BadStudy.bad_raises(name, "{e}") }
     fail BadStudy.malformed(e)
+  }
+
+  for section in study.sections {
+    if conflict_in(study, section) is some(reason) {
+      fail BadStudy.bad_raises(section.name, reason)
+    }
   }
 
   if not study.cost_ceiling().is_finite() { fail BadStudy.amounts_too_large }
   study
+}
+
+// Returns a section's name, if `path` leads into its past or decided raises. A raise of 12.5 cm
+// can't even be decoded, but its refusal still has to name the section.
+fn owner_of_raises(source: [u8], path: Str) -> Text? {
+  (index, some(field)) = (try path.strip_prefix("sections[")).cut_text("].") else return none
+  if field != "last_raised_year" and not field.starts_with("decided_raises") { return none }
+  document = json.parse(source) catch _ { return none }
+  "{try document.at("sections").item(try index.to_int()).at("name").as_text()}"
 }
 
 fn visible(name: Str) -> Text {
@@ -69,6 +97,11 @@ pub fn Study.year_count(self) -> Size {
   claim @first_year + (result - 1) == @last_year
 
   @last_year - @first_year + 1
+}
+
+// Says whether one section can't be raised in both of these years.
+pub fn Study.are_too_close(self, year: Int, other: Int) -> Bool {
+  (year - other).abs() < max(@min_years_between_raises, 1)
 }
 
 // Returns how many whole steps fit between a section's present height and its cap.

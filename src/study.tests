@@ -7,6 +7,7 @@ fn refusal(piece: Str, replacement: Str) -> Text {
   _ = read(source.replace(piece, replacement)) catch problem {
     return match problem {
       :malformed(e) => "{e}"
+      :bad_raises(section, reason) => "{section}: {reason}"
       :amounts_too_large => "too large"
     }
   }
@@ -100,4 +101,28 @@ test "invisible characters don't make a name, or tell two apart, but a name may 
   expect refusal("South", "Nor{hidden}th")
     == `"sections": can't have two sections with the same name`
   expect refusal("South", "Sou{hidden}th") == "accepted"
+}
+
+fn refusal_of_south(fields: Str) -> Text { refusal(`"decided_raises":[]}]`, fields + `}]`) }
+
+test "past and decided raises are read, and a conflict is refused with its section's name" {
+  decided = `"decided_raises":[{"year":2031,"raise_cm":50}]`
+  expect refusal_of_south(`"last_raised_year":2028,` + decided) == "accepted"
+  expect refusal_of_south(`"last_raised_year":2029,` + decided)
+    == "South: the raises in 2029 and 2031 are closer than the minimum gap of 3 years"
+}
+
+test "a past or decided raise that can't be decoded is refused with its section's name too" {
+  expect refusal_of_south(`"decided_raises":[{"year":2031,"raise_cm":12.5}]`)
+    == `South: "sections[1].decided_raises[0].raise_cm": must be a whole number`
+  expect refusal_of_south(`"decided_raises":[{"year":10000,"raise_cm":50}]`)
+    == `South: "sections[1].decided_raises[0].year": must be 0 to 9999`
+  expect refusal_of_south(`"last_raised_year":-1`)
+    == `South: "sections[1].last_raised_year": must be 0 to 9999`
+}
+
+test "the first open year runs from 0 to 9999" {
+  expect refusal(`open_year":0`, `open_year":9999`) == "accepted"
+  expect refusal(`open_year":0`, `open_year":` + each("-1", "10000"))
+    == `"first_open_year": must be 0 to 9999`
 }
