@@ -72,8 +72,35 @@ pub fn model_cost(study: Study, schedule: [List<Size>]) -> F64 {
   total
 }
 
+// Returns the steps of a section's decided raise in a year, or 0 if it has none.
+pub fn model_decided(study: Study, section: Section, year: Int) -> Int {
+  raise = section.decided_raises.first_where(raise => raise.year == study.first_year + year)
+  (raise?.raise_cm else 0) / study.step_cm
+}
+
+// Says whether a track has the decided raises, and no raise that's too early.
+fn model_respects(study: Study, section: Section, track: [Size]) -> Bool {
+  for year, steps in track {
+    raised = steps - if year == 0 { 0 } else { track[year - 1] }
+    decided = model_decided(study, section, year)
+    is_settled = decided > 0 or study.first_year + year < study.first_open_year
+    if is_settled and raised != decided { return false }
+    last = section.last_raised_year else continue
+    if raised > 0 and study.first_year + year - last < study.min_years_between_raises {
+      return false
+    }
+  }
+
+  true
+}
+
 // Lists every way to raise one section within the rules.
 pub fn every_track(study: Study, section: Section) -> List<List<Size>> {
+  every_blank_track(study, section).filter(track => model_respects(study, section, track))
+}
+
+// Lists the ways that there would be with no past or decided raises, and every year open.
+pub fn every_blank_track(study: Study, section: Section) -> List<List<Size>> {
   years = study.last_year - study.first_year + 1
   most_steps = (section.max_height_cm - section.height_cm) / study.step_cm
   var tracks = List<List<Size>>(), open: List<(List<Size>, Int)> = [(List.filled(years, 0), 0)]

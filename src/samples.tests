@@ -152,6 +152,35 @@ pub fn random_gap_study(
   }
 }
 
+// Gives half of the sections a recent raise, and about as many a decided one or two in the
+// first `years`. Half of the studies open late, and a few never do.
+pub fn with_decisions(take study: Study, seed: u32, years: Size = 10_000) -> Study {
+  var rng = random.new(seed ^ 0x5555_5555)
+  span = min(years, study.last_year - study.first_year + 1)
+  gap = max(study.min_years_between_raises, 1)
+  if rng.below(2) == 0 {
+    study.first_open_year = study.first_year + 1 + rng.below(span / 3 + 1)
+  }
+
+  if rng.below(30) == 0 { study.first_open_year = study.last_year + 1 }
+  for edit section in study.sections {
+    if rng.below(2) == 0 {
+      section.last_raised_year = study.first_year - 1 - rng.below(gap)
+    }
+
+    var room = (section.max_height_cm - section.height_cm) / study.step_cm
+    for _ in 0..rng.below(3) {
+      (year, steps) = (study.first_year + rng.below(span), 1 + rng.below(2))
+      if steps > room or year - (section.last_raised_year else 0) < gap { continue }
+      if section.decided_raises.any(other => (other.year - year).abs() < gap) { continue }
+      section.decided_raises.push(DecidedRaise { year, raise_cm: steps * study.step_cm })
+      room -= steps
+    }
+  }
+
+  study
+}
+
 // Makes a schedule that can be built, with no regard for cost or safety.
 pub fn random_schedule(edit rng: random.Rng, study: Study) -> List<List<Size>> {
   study.sections.map(section => {

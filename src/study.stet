@@ -104,6 +104,10 @@ pub fn Study.are_too_close(self, year: Int, other: Int) -> Bool {
   (year - other).abs() < max(@min_years_between_raises, 1)
 }
 
+pub fn Study.is_decided(self, section: Section, year: Size) -> Bool {
+  section.decided_raises.any(raise => raise.year == @first_year + year)
+}
+
 // Returns how many whole steps fit between a section's present height and its cap.
 pub fn Study.steps_to_cap(self, section: Section) -> Size {
   claim section.height_cm + result * @step_cm <= section.max_height_cm
