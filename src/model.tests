@@ -25,12 +25,30 @@ pub fn model_weakest(study: Study, schedule: [List<Size>], year: Int) -> (Int, F
 
 pub fn model_exceeds(probability: F64, limit: F64) -> Bool { probability / limit - 1.0 > 1e-12 }
 
+// Returns the most steps that a section can have in a year: all that later decided raises leave, if
+// it has had any chance of a new raise, and otherwise just what was decided.
+pub fn model_most_steps(study: Study, section: Section, year: Int) -> Int {
+  (now, gap) = (study.first_year + year, max(study.min_years_between_raises, 1))
+  var built_cm = 0, coming_cm = 0
+  for raise in section.decided_raises {
+    if raise.year <= now { built_cm += raise.raise_cm } else { coming_cm += raise.raise_cm }
+  }
+
+  for chance in max(study.first_year, study.first_open_year)..=now {
+    if section.last_raised_year is some(last) and chance - last < gap { continue }
+    if section.decided_raises.any(raise => (raise.year - chance).abs() < gap) { continue }
+    return (section.max_height_cm - section.height_cm - coming_cm) / study.step_cm
+  }
+
+  built_cm / study.step_cm
+}
+
 // Returns a year's expected damage. It's infinite if the ring is riskier than both the limit and
-// the ring with every section at its cap.
+// the ring with every section as high as it can be.
 fn model_damage(study: Study, steps: [Int], year: Int) -> F64 {
   var risk = 0.0, lowest_risk = 0.0
   for at, section in study.sections {
-    most_steps = (section.max_height_cm - section.height_cm) / study.step_cm
+    most_steps = model_most_steps(study, section, year)
     risk = max(risk, model_probability(study, section, steps[at], year))
     lowest_risk = max(lowest_risk, model_probability(study, section, most_steps, year))
   }
@@ -78,17 +96,19 @@ pub fn model_decided(study: Study, section: Section, year: Int) -> Int {
   (raise?.raise_cm else 0) / study.step_cm
 }
 
-// Says whether a track has the decided raises, and no raise that's too early.
+// Says whether a section may rise by this many steps in a year, where 0 is no raise. The cap and
+// the gap between the study's own raises are left to the caller.
+pub fn model_may_rise(study: Study, section: Section, year: Int, steps: Int) -> Bool {
+  decided = model_decided(study, section, year)
+  if decided > 0 or study.first_year + year < study.first_open_year { return steps == decided }
+  last = section.last_raised_year else return true
+  steps == 0 or study.first_year + year - last >= study.min_years_between_raises
+}
+
 fn model_respects(study: Study, section: Section, track: [Size]) -> Bool {
   for year, steps in track {
-    raised = steps - if year == 0 { 0 } else { track[year - 1] }
-    decided = model_decided(study, section, year)
-    is_settled = decided > 0 or study.first_year + year < study.first_open_year
-    if is_settled and raised != decided { return false }
-    last = section.last_raised_year else continue
-    if raised > 0 and study.first_year + year - last < study.min_years_between_raises {
-      return false
-    }
+    before = if year == 0 { 0 } else { track[year - 1] }
+    if not model_may_rise(study, section, year, steps - before) { return false }
   }
 
   true
@@ -138,7 +158,8 @@ pub fn least_cost(study: Study) -> F64 {
 }
 
 // Returns the least cost when raises needn't be years apart, by dynamic programming over every
-// combination of heights. That reaches much longer studies than `least_cost` does.
+// combination of heights. That reaches much longer studies than `least_cost` does, if they have
+// nothing decided.
 pub fn least_cost_without_gap(study: Study) -> F64 {
   var states: List<List<Int>> = [[]]
   for section in study.sections {
@@ -194,8 +215,12 @@ pub fn least_cost_with_gap(study: Study) -> F64 {
       damage[height_of[state]] + ahead[year_later[state]] * discount
     })
 
-    building = with_best_raises(study, gap, resting)
-    for state, cost in resting { ahead[state] = min(cost, study.setup_cost + building[state]) }
+    building = with_best_raises(study, year, gap, resting)
+    may_rest = study.sections.all(section => model_may_rise(study, section, year, 0))
+    for state, cost in resting {
+      ahead[state] = study.setup_cost + building[state]
+      if may_rest { ahead[state] = min(ahead[state], cost) }
+    }
   }
 
   ahead[0]
@@ -207,7 +232,7 @@ fn level_count(study: Study, section: Section) -> Int {
 
 // Takes each state's cost after a year's works, and returns its least cost before them, without the
 // setup. Each section in turn gets its chance of a raise, which covers every combination.
-fn with_best_raises(study: Study, gap: Int, after_works: [F64]) -> List<F64> {
+fn with_best_raises(study: Study, year: Int, gap: Int, after_works: [F64]) -> List<F64> {
   waits = gap + 1
   var costs = copy after_works, place = after_works.size
   for section in study.sections {
@@ -215,7 +240,14 @@ fn with_best_raises(study: Study, gap: Int, after_works: [F64]) -> List<F64> {
     block = place
     place /= levels * waits
     for from in 0..levels {
+      if not model_may_rise(study, section, year, 0) {
+        for first in from * waits * place..costs.size by block {
+          costs[first..first + waits * place].fill(F64.infinity())
+        }
+      }
+
       for to in from + 1..levels {
+        if not model_may_rise(study, section, year, to - from) { continue }
         cost = model_raise(study, section, from, to)
         jump = ((to - from) * waits + gap) * place
 

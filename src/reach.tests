@@ -1,4 +1,4 @@
-import ./model { every_track }
+import ./model { every_track, model_most_steps }
 import ./samples { decided_section, random_study, sample_study, with_decisions }
 
 // Twelve years, with room for four steps, three years apart.
@@ -26,6 +26,9 @@ test "the tallest track is one of the model's, and none of them is ever higher" 
   for at, tallest_one in tallest_schedule(study) {
     tracks = every_track(study, study.sections[at])
     expect tracks.has(tallest_one)
-    for year, steps in tallest_one { expect tracks.all(track => track[year] <= steps) }
+    for year, steps in tallest_one {
+      expect tracks.all(track => track[year] <= steps)
+      expect steps == model_most_steps(study, study.sections[at], year)
+    }
   }
 }

@@ -1,6 +1,8 @@
 import ./model { every_track, least_cost, least_cost_with_gap, least_cost_without_gap, model_cost }
 import ./risk { is_acceptable, yearly_risks }
-import ./samples { is_about, random_gap_study, random_study, sample_section, sample_study }
+import ./samples {
+  is_about, random_gap_study, random_study, sample_section, sample_study, with_decisions,
+}
 import ./study { Section }
 
 test "a ring of one section gets the cheapest schedule that there is" (seed: u32) {
@@ -86,6 +88,14 @@ test "the exact solver for long gaps agrees with the two plainer ones" (seed: u3
 
   no_gap = long_study(seed, 3, 3)
   expect is_about(least_cost_with_gap(no_gap), least_cost_without_gap(no_gap))
+}
+
+test "the exact solver agrees with trying every schedule when raises are decided" (seed: u32) {
+  for ring in [random_study(seed, 1, 9, 4), random_study(seed, 2, 5, 3)] {
+    study = with_decisions(ring, seed)
+    least = least_cost(study)
+    expect least.is_finite() and is_about(least_cost_with_gap(study), least)
+  }
 }
 
 fn percent_over(cost: F64, least: F64) -> F64 { ((cost / least - 1.0) * 100.0).round_to(6) }
