@@ -7,7 +7,7 @@ import ./tables { Tables }
 // What the sections outside the group contribute in each year.
 data Surroundings {
   probability: List<F64>,
-  setup: List<F64>,  // discounted, and 0 in a year when their works already pay for it
+  setup: List<F64>,  // discounted, and 0 in a year when their works or decided ones pay for it
 }
 
 // What's known about one rung, for each year. The costs run from that year to the end of the study.
@@ -21,19 +21,27 @@ data Outlook {
 pub fn cheapest_climb(tables: Tables, schedule: Schedule, ladder: Ladder) -> Schedule? {
   years = tables.study.year_count()
   around = surroundings(tables, schedule, ladder.members)
+  bounds = stretch_bounds(tables, ladder.members)
 
   // A rung's outlook depends only on the higher rungs, so work down from the top.
   var outlooks = List.filled(ladder.rungs.size, Outlook { after_works: [], builds: [] })
   var least_cost = F64.infinity()
   for rung in reverse 0..ladder.rungs.size {
     var building = List.filled(years, F64.infinity())
-    for higher in rung + 1..ladder.rungs.size {
-      cost = move_cost(tables, ladder, rung, higher)
-      keep_cheaper(edit building, cost, tables.discount, outlooks[higher].after_works)
+    for stretch in 1..bounds.size {
+      (start, end) = (bounds[stretch - 1], bounds[stretch])
+      for higher in rung + 1..ladder.rungs.size {
+        cost = move_cost(tables, ladder, rung, higher, start)
+        if cost == F64.infinity() { break }  // Every longer move raises the closed member too.
+        afterward = outlooks[higher].after_works[start..end]
+        keep_cheaper(edit building[start..end], cost, tables.discount[start..end], afterward)
+      }
     }
 
     for year, setup in around.setup { building[year] += setup }
-    (outlook, from_start) = outlook_of(tables, rung_damage(tables, ladder, rung, around), building)
+    var standing = rung_damage(tables, ladder, rung, around)
+    add_decided_costs(edit standing, tables, ladder, rung)
+    (outlook, from_start) = outlook_of(tables, standing, building)
     outlooks[rung] = outlook
     least_cost = from_start
   }
@@ -41,17 +49,38 @@ pub fn cheapest_climb(tables: Tables, schedule: Schedule, ladder: Ladder) -> Sch
   if not least_cost.is_finite() { return none }
   path = best_path(tables, ladder, outlooks)
   var climbed = copy schedule
-  for member, at in ladder.members { climbed[at] = path.map(rung => ladder.rungs[rung][member]) }
+  for member, at in ladder.members {
+    for year, decided in tables.sections[at].decided {
+      climbed[at][year] = decided + ladder.rungs[path[year]][member]
+    }
+  }
+
   climbed
+}
+
+// Divides the years into stretches in which no member opens or closes. A move costs the same all
+// through a stretch, since a section is closed in the year of a decided raise.
+fn stretch_bounds(tables: Tables, members: [Size]) -> List<Size> {
+  var bounds: List<Size> = [0, tables.study.year_count()]
+  for at in members { bounds.extend(tables.sections[at].turns) }
+  bounds.sort()
+  bounds.dedup()
+  bounds
 }
 
 fn surroundings(tables: Tables, schedule: Schedule, members: [Size]) -> Surroundings {
   var probability = List.filled(tables.study.year_count(), 0.0)
   var setup = tables.discount.map(discount => tables.study.setup_cost * discount)
   for at, track in schedule {
+    for raise in tables.study.sections[at].decided_raises {
+      setup[raise.year - tables.study.first_year] = 0.0
+    }
+
     if members.has(at) { continue }
-    for year, steps in track {
-      probability[year] = max(probability[year], tables.sections[at].probability[steps][year])
+    section = tables.sections[at]
+    for year in 0..track.size {
+      probability[year] =
+        max(probability[year], section.probability[section.added(track, year)][year])
       if is_raised_in(track, year) { setup[year] = 0.0 }
     }
   }
@@ -60,10 +89,14 @@ fn surroundings(tables: Tables, schedule: Schedule, members: [Size]) -> Surround
 }
 
 // Returns the cost of the raises between two rungs, without the setup cost and before discounting.
-fn move_cost(tables: Tables, ladder: Ladder, from: Size, to: Size) -> F64 {
+// It's infinite if one of them is of a section that's closed in `year`.
+fn move_cost(tables: Tables, ladder: Ladder, from: Size, to: Size, year: Size) -> F64 {
   var total = 0.0
   for member, at in ladder.members {
-    total += tables.raise_cost(at, ladder.rungs[from][member], ladder.rungs[to][member])
+    (before, after) = (ladder.rungs[from][member], ladder.rungs[to][member])
+    if after == before { continue }
+    if not tables.sections[at].is_open[year] { return F64.infinity() }
+    total += tables.raise_cost(at, after - before, after, year)
   }
 
   total
@@ -93,6 +126,18 @@ fn rung_damage(tables: Tables, ladder: Ladder, rung: Size, around: Surroundings)
   ring
 }
 
+// A decided raise is built on any rung, but it costs more on a higher one.
+fn add_decided_costs(edit yearly: [F64], tables: Tables, ladder: Ladder, rung: Size) {
+  study = tables.study
+  for member, at in ladder.members {
+    for raise in study.sections[at].decided_raises {
+      year = raise.year - study.first_year
+      cost = tables.raise_cost(at, raise.raise_cm / study.step_cm, ladder.rungs[rung][member], year)
+      yearly[year] += cost * tables.discount[year]
+    }
+  }
+}
+
 // Returns the first year in which works may follow those of `year`, or else the end of the study.
 fn next_chance(tables: Tables, year: Size) -> Size {
   year + min(max(tables.study.min_years_between_raises, 1), tables.study.year_count() - year)
@@ -100,18 +145,18 @@ fn next_chance(tables: Tables, year: Size) -> Size {
 
 // Chooses between waiting and building in each year, from the last one back. It also returns the
 // least cost of the whole study from this rung. In a tie, it waits.
-fn outlook_of(tables: Tables, damage: [F64], building: [F64]) -> (Outlook, F64) {
-  years = damage.size
+fn outlook_of(tables: Tables, standing: [F64], building: [F64]) -> (Outlook, F64) {
+  years = standing.size
   var when_free = List.filled(years + 1, 0.0)
   var outlook = Outlook { after_works: List.filled(years, 0.0), builds: List.filled(years, false) }
   for year in reverse 0..years {
-    waiting = damage[year] + when_free[year + 1]
+    waiting = standing[year] + when_free[year + 1]
     outlook.builds[year] = building[year] < waiting
     when_free[year] = min(building[year], waiting)
 
     free_year = next_chance(tables, year)
     var total = when_free[free_year]
-    for yearly in damage[year..free_year] { total += yearly }
+    for yearly in standing[year..free_year] { total += yearly }
     outlook.after_works[year] = total
   }
 
@@ -130,7 +175,7 @@ fn best_path(tables: Tables, ladder: Ladder, outlooks: [Outlook]) -> Track {
 
     totals = List.filled_by(outlooks.size - rung - 1, above => {
       higher = rung + 1 + above
-      move_cost(tables, ladder, rung, higher) * tables.discount[year]
+      move_cost(tables, ladder, rung, higher, year) * tables.discount[year]
         + outlooks[higher].after_works[year]
     })
 

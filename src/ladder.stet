@@ -6,8 +6,8 @@ import ./tables { Tables }
 // this many. Each section's own ladder still has every step.
 const group_rungs = 300
 
-// Each rung gives the steps of every member. The first rung is the present heights, and no member
-// is lower on a later rung, so any way up the ladder only ever raises sections.
+// Each rung gives the added steps of every member. The first rung adds none, and no member is lower
+// on a later rung, so any way up the ladder only ever raises sections.
 pub data Ladder { members: List<Size>, rungs: List<List<Size>> }
 
 // Returns the ladder with every height of one section.
@@ -32,7 +32,8 @@ pub fn Ladder.through(tables: Tables, members: [Size], schedule: Schedule) -> La
   last_year = tables.study.year_count() - 1
   var ladder = Ladder { members: copy members, rungs: [List.filled(members.size, 0)] }
   for year in 0..=last_year {
-    ladder.extend_to(tables, members.map(at => schedule[at][year]), year, stride)
+    goal: List<Size> = members.map(at => tables.sections[at].added(schedule[at], year))
+    ladder.extend_to(tables, goal, year, stride)
   }
 
   ladder.extend_to(tables, tops, last_year, stride)

@@ -1,5 +1,6 @@
 // The flood risk that a schedule leaves in each year, and whether that's acceptable.
 import ./curve { Probability }
+import ./reach { tallest_schedule }
 import ./schedule { Schedule, is_buildable }
 import ./study { Section, Study }
 
@@ -117,33 +118,29 @@ pub fn is_acceptable(study: Study, schedule: Schedule) -> Bool {
   true
 }
 
-// This is the limit, except in a year when the caps put it out of reach. The ring then has to be as
-// safe as the caps allow.
-pub fn allowed_probability(study: Study, year: Size) -> Probability {
-  claim every section in study.sections {
-    is_within(probability_at_cap(study, section, year), result)
+// This is the limit, except in a year when even the tallest schedule breaks it. The ring then has
+// to be as safe as that schedule makes it.
+pub fn allowed_probability(study: Study, tallest: Schedule, year: Size) -> Probability {
+  claim every at in 0..study.sections.size {
+    is_within(section_probability(study, tallest, at, year), result)
+  }
+
+  claim result == study.max_flood_probability or every at in 0..study.sections.size {
+    section_probability(study, tallest, at, year) <= result
   }
 
   claim result == study.max_flood_probability
-    or every section in study.sections { probability_at_cap(study, section, year) <= result }
-  claim result == study.max_flood_probability
-    or any section in study.sections { probability_at_cap(study, section, year) == result }
+    or any at in 0..study.sections.size { section_probability(study, tallest, at, year) == result }
   claim result >= study.max_flood_probability
 
-  // A cap that keeps the limit doesn't move it, or another section could use the margin twice.
+  // A height that keeps the limit doesn't move it, or another section could use the margin twice.
   claim result == study.max_flood_probability or not is_within(result, study.max_flood_probability)
-  claim if year < study.year_count() and caps_keep_limit(study) {
+  claim if year < study.year_count() and keeps_limit(study, tallest) {
     identical(result, study.max_flood_probability)
   }
 
   limit = study.max_flood_probability
-  var reachable: Probability = limit
-  for section in study.sections {
-    lowest = probability_at_cap(study, section, year)
-    if lowest > reachable { reachable = lowest }
-  }
-
-  prove every section in study.sections { probability_at_cap(study, section, year) <= reachable }
+  reachable = risk_in(study, tallest, year).probability
   proof lower_stays_within(limit)
   if is_over(reachable, limit) { reachable } else { limit }
 }
@@ -152,21 +149,15 @@ pub fn probability_at_cap(study: Study, section: Section, year: Size) -> Probabi
   study.probability_after(section, study.steps_to_cap(section), year)
 }
 
-pub spec fn caps_keep_limit(study: Study) -> Bool {
+// No section is safer below the most that it can be than at it. Between two points of a curve that
+// rests on how `pow` rounds, which the prover can't follow, so it's tested.
+pub spec fn tallest_is_safest(study: Study) -> Bool {
+  tallest = tallest_schedule(study)
   every year in 0..study.year_count() {
-    every section in study.sections {
-      is_within(probability_at_cap(study, section, year), study.max_flood_probability)
-    }
-  }
-}
-
-// No section is safer below its cap than at it. Between two points of a curve that rests on how
-// `pow` rounds, which the prover can't follow, so it's tested.
-pub spec fn caps_are_safest(study: Study) -> Bool {
-  every year in 0..study.year_count() {
-    every section in study.sections {
-      every steps in 0..=study.steps_to_cap(section) {
-        probability_at_cap(study, section, year) <= study.probability_after(section, steps, year)
+    every at, section in study.sections {
+      every steps in 0..=tallest[at][year] {
+        section_probability(study, tallest, at, year)
+          <= study.probability_after(section, steps, year)
       }
     }
   }
@@ -179,13 +170,18 @@ pub spec fn can_keep_limit(study: Study) -> Bool {
 }
 
 pub fn allowed_probabilities(study: Study) -> List<F64> {
-  List.filled_by(study.year_count(), year => allowed_probability(study, year))
+  tallest = tallest_schedule(study)
+  List.filled_by(study.year_count(), year => allowed_probability(study, tallest, year))
 }
 
 pub spec fn is_safe_enough(study: Study, schedule: Schedule) -> Bool {
+  tallest = tallest_schedule(study)
   every year in 0..study.year_count() {
     every at in 0..study.sections.size {
-      is_within(section_probability(study, schedule, at, year), allowed_probability(study, year))
+      is_within(
+        section_probability(study, schedule, at, year),
+        allowed_probability(study, tallest, year),
+      )
     }
   }
 }
@@ -193,9 +189,13 @@ pub spec fn is_safe_enough(study: Study, schedule: Schedule) -> Bool {
 pub fn check_safety(study: Study, schedule: Schedule) -> Bool {
   claim result == is_safe_enough(study, schedule)
 
+  tallest = tallest_schedule(study)
   for year in 0..study.year_count() {
-    proof lower_stays_within(allowed_probability(study, year))
-    if is_over(risk_in(study, schedule, year).probability, allowed_probability(study, year)) {
+    proof lower_stays_within(allowed_probability(study, tallest, year))
+    if is_over(
+      risk_in(study, schedule, year).probability,
+      allowed_probability(study, tallest, year),
+    ) {
       return false
     }
   }

@@ -1,10 +1,11 @@
 // Improves a schedule until none of its moves helps. The moves only propose schedules, and
 // `Search.consider` checks them, so the rules hold whatever a move does.
 import ./climb { cheapest_climb }
+import ./conflict { has_no_conflict }
 import ./ladder { Ladder }
+import ./reach { tallest_schedule }
 import ./risk {
-  can_keep_limit, caps_are_safest, caps_keep_limit, check_safety, is_safe_enough, keeps_limit,
-  lower_stays_within,
+  can_keep_limit, tallest_is_safest, check_safety, is_safe_enough, keeps_limit, lower_stays_within,
 }
 import ./schedule { Schedule, check_schedule, is_buildable, is_raised_in, steps_before }
 import ./study { Study }
@@ -24,17 +25,20 @@ type Search { tables: read Tables, best: Schedule, cost: F64 }
 
 // Returns the cheapest schedule that the search finds.
 pub fn best_schedule(study: Study) -> Schedule {
+  proved require has_no_conflict(study)
   claim is_buildable(study, result)
   claim is_safe_enough(study, result)
 
-  // Saving money never costs a limit that raising every section to its cap would have kept.
-  claim if caps_keep_limit(study) { keeps_limit(study, result) }
+  // Saving money never costs a limit that building as high and as soon as possible would have kept.
+  claim if keeps_limit(study, tallest_schedule(study)) { keeps_limit(study, result) }
 
-  // If any schedule can keep the limit, this one does, unless a section is safer below its cap.
-  claim if can_keep_limit(study) and caps_are_safest(study) { keeps_limit(study, result) }
+  // If any schedule can keep the limit, this one does, unless a lower dike can be safer.
+  claim if can_keep_limit(study) and tallest_is_safest(study) { keeps_limit(study, result) }
 
-  // The caps keep any limit that some schedule does.
-  prove if can_keep_limit(study) and caps_are_safest(study) { caps_keep_limit(study) } by {
+  // The tallest schedule keeps any limit that some schedule does.
+  prove if can_keep_limit(study) and tallest_is_safest(study) {
+    keeps_limit(study, tallest_schedule(study))
+  } by {
     lower_stays_within(study.max_flood_probability)
   }
 
@@ -90,8 +94,13 @@ fn Search.polish(edit self) {
 // ahead together. So this cuts a year's work along its order of strength, and replans each side
 // that has more than a pair.
 fn Search.split_work(edit self, year: Size) {
-  var raised = @whole_ring().filter(at => is_raised_in(@best[at], year))
-  raised.sort_by(at => @tables.sections[at].probability[steps_before(@best[at], year)][year])
+  sections = @tables.sections
+  var raised =
+    @whole_ring().filter(at => sections[at].is_open[year] and is_raised_in(@best[at], year))
+  raised.sort_by(at => {
+    sections[at].probability[steps_before(@best[at], year) - sections[at].decided[year]][year]
+  })
+
   for left_out in 0..raised.size - 2 by raised.size / most_cuts + 1 {
     @replan_jointly(raised[..raised.size - left_out])
     @replan_jointly(raised[left_out..])
@@ -111,7 +120,13 @@ fn Search.consider(edit self, take proposal: Schedule) {
 }
 
 fn Search.try_ladder(edit self, ladder: Ladder) {
-  @consider(cheapest_climb(@tables, @best, ladder) else panic("the top rung is safe enough"))
+  if cheapest_climb(@tables, @best, ladder) is some(climbed) { return @consider(climbed) }
+
+  // A group may have no safe climb if its members are open in different years.
+  open = @tables.sections[ladder.members[0]].is_open
+  if ladder.members.all(at => @tables.sections[at].is_open == open) {
+    panic("the top rung is safe enough")
+  }
 }
 
 // Gives each section in turn its best schedule for what the others do.

@@ -199,3 +199,46 @@ test "these rings of 15 to 32 get the cheapest schedule" {
   expect percent_over_least_in_parts(random_gap_study(43, 2, 80, 8, 30), 8) == 0.0
   expect percent_over_least_in_parts(random_gap_study(0, 2, 80, 8, 30), 16) == 0.0
 }
+
+test "with decided raises, a ring of one section gets the cheapest schedule" (seed: u32) {
+  short = with_decisions(random_study(seed, 1, 7, 4), seed)
+  expect is_about(model_cost(short, best_schedule(short)), least_cost(short))
+
+  long = with_decisions(random_gap_study(seed, 1, 120, 12, 5 + Int(seed) % 40), seed)
+  expect percent_over_least(long) == 0.0
+}
+
+test "with decided raises, each section keeps the rules, and couldn't do better alone" (seed: u32) {
+  study = with_decisions(random_study(seed, 4, 7, 3), seed)
+  best = best_schedule(study)
+  cost = model_cost(study, best)
+  expect cost.is_finite()
+  for at, section in study.sections {
+    tracks = every_track(study, section)
+    expect tracks.has(best[at])
+    for track in tracks {
+      var changed = copy best
+      changed[at] = track
+      expect model_cost(study, changed) >= cost * (1.0 - 1e-9)
+    }
+  }
+}
+
+test "with decided raises, the schedule is acceptable if any schedule is" (seed: u32) {
+  study = with_decisions(random_study(seed, 2, 5, 3), seed)
+  expect is_acceptable(study, best_schedule(study)) == is_any_pair_acceptable(study)
+}
+
+// North has to be raised in 2030, and South can't be until 2031, when it has to be.
+test "the limit is kept by works in neighboring years, if no joint work can keep it" {
+  north = Section { ..sample_section("North"), height_cm: 490 }
+  south = Section { ..sample_section("South"), last_raised_year: 2028 }
+  study = Study { ..sample_study(), sea_rise_cm_per_year: 1.0, sections: [north, south] }
+  expect best_schedule(study) == [[1, 1, 1, 1, 1, 1], [0, 1, 1, 1, 1, 1]]
+}
+
+test "a first open year or a past raise that's early enough changes nothing" (seed: u32) {
+  blank = random_study(seed, 4, 12, 5)
+  sections = blank.sections.map(section => Section { ..section, last_raised_year: 2027 })
+  expect best_schedule(Study { ..blank, first_open_year: 2030, sections }) == best_schedule(blank)
+}

@@ -1,12 +1,19 @@
-// The numbers that the search needs again and again, worked out once.
-import ./risk { allowed_probabilities, is_over, is_safe_enough, is_within, probability_at_cap }
-import ./schedule { Schedule, is_buildable, is_raised_in, steps_before }
+// The numbers that the search needs again and again, worked out once. What the search chooses are a
+// section's added steps, which come on top of its decided ones.
+import ./conflict { has_no_conflict }
+import ./reach { earliest_track, is_open, spare_steps, tallest_track }
+import ./risk { allowed_probabilities, is_over, is_safe_enough, is_within }
+import ./schedule { Schedule, Track, is_buildable, is_raised_in, steps_before }
 import ./study { Section, Study }
 
 pub data SectionTable {
-  top: Size,                     // the most steps that are worth trying
-  probability: List<List<F64>>,  // by steps, and then by year
-  cost_factor: List<F64>,        // by steps
+  decided: Track,
+  is_open: List<Bool>,           // by year
+  turns: List<Size>,             // the years in which it opens or closes
+  top: Size,                     // the most added steps that are worth trying
+  probability: List<List<F64>>,  // by added steps, and then by year
+  added_factor: List<F64>,       // the cost factor of the added steps alone, by their number
+  decided_factor: List<F64>,     // that of the decided steps alone, by year
 }
 
 pub data Tables {
@@ -29,50 +36,70 @@ pub fn Tables.new(study: Study) -> Tables {
   }
 }
 
-// Returns the schedule that raises every section at once, as high as could be worthwhile.
+// Returns the schedule that raises every section at its first chance, as high as could be
+// worthwhile.
 pub fn highest_schedule(study: Study) -> Schedule {
+  proved require has_no_conflict(study)
   claim is_buildable(study, result)
   claim is_safe_enough(study, result)
 
   allowed = allowed_probabilities(study)
-  study.sections.map(section => List.filled(study.year_count(), top_steps(study, section, allowed)))
+  study.sections.map(section => earliest_track(study, section, top_steps(study, section, allowed)))
 }
 
 fn top_steps(study: Study, section: Section, allowed: [F64]) -> Size {
-  claim result <= study.steps_to_cap(section)
-  claim result == study.steps_to_cap(section) or every year in 0..allowed.size {
-    is_within(study.probability_after(section, result, year), allowed[year])
+  claim result <= spare_steps(study, section)
+  claim result == spare_steps(study, section) or every year in 0..allowed.size {
+    steps = earliest_track(study, section, result)[year]
+    is_within(study.probability_after(section, steps, year), allowed[year])
   }
 
-  for steps in 0..study.steps_to_cap(section) {
-    if is_high_enough(study, section, steps, allowed) { return steps }
+  tallest = tallest_track(study, section)
+  for added in 0..spare_steps(study, section) {
+    track = earliest_track(study, section, added)
+    if is_high_enough(study, section, track, tallest, allowed) { return added }
   }
 
-  study.steps_to_cap(section)
+  spare_steps(study, section)
 }
 
 fn section_table(study: Study, section: Section, allowed: [F64]) -> SectionTable {
+  years = study.year_count()
+  decided = earliest_track(study, section, 0)
+  open = List.filled_by(years, year => is_open(study, section, year))
   top = top_steps(study, section, allowed)
   SectionTable {
+    turns: List
+      .filled_by(years - 1, year => Size(year + 1))
+      .filter(year => open[year] != open[year - 1]),
     top,
-    probability: List.filled_by(top + 1, steps => {
-      List.filled_by(allowed.size, year => study.probability_after(section, steps, year))
+    probability: List.filled_by(top + 1, added => {
+      List.filled_by(years, year => study.probability_after(section, decided[year] + added, year))
     }),
-    cost_factor: List.filled_by(top + 1, steps => {
-      section.cost_factor(study.height_after(section, steps))
+    added_factor: List.filled_by(top + 1, added => {
+      section.cost_factor(study.height_after(section, added))
     }),
+    decided_factor: decided.map(steps => section.cost_factor(study.height_after(section, steps))),
+    decided,
+    is_open: open,
   }
 }
 
 // Says whether going any higher is pointless, so that a generous cap doesn't slow the search. It is
-// if this height is always allowed, and if in every year one more step would cost more than all the
-// damage that going to the cap could still prevent.
-fn is_high_enough(study: Study, section: Section, steps: Size, allowed: [F64]) -> Bool {
+// if this track is always allowed, and if in every year one more step would cost more than all the
+// damage that the tallest track could still prevent.
+fn is_high_enough(
+  study: Study,
+  section: Section,
+  track: [Size],
+  tallest: [Size],
+  allowed: [F64],
+) -> Bool {
   step_cost = section.cost_per_cm * F64(study.step_cm)
   var preventable = 0.0
   for year in reverse 0..allowed.size {
-    probability = study.probability_after(section, steps, year)
-    lowest = probability_at_cap(study, section, year)
+    probability = study.probability_after(section, track[year], year)
+    lowest = study.probability_after(section, tallest[year], year)
     preventable += (probability - lowest) * study.damage_in(year) * study.discount(year)
     if is_over(probability, allowed[year]) { return false }
     if preventable > step_cost * study.discount(year) { return false }
@@ -81,10 +108,13 @@ fn is_high_enough(study: Study, section: Section, steps: Size, allowed: [F64]) -
   true
 }
 
-// Returns the cost of one raise, without the setup cost and before discounting.
-pub fn Tables.raise_cost(self, at: Size, from: Size, to: Size) -> F64 {
-  if to <= from { return 0.0 }
-  @study.sections[at].base_cost((to - from) * @study.step_cm) * @sections[at].cost_factor[to]
+pub fn SectionTable.added(self, track: [Size], year: Size) -> Size { track[year] - @decided[year] }
+
+// Returns the cost of a raise of `steps` that leaves a section with `added` steps, without the
+// setup cost and before discounting.
+pub fn Tables.raise_cost(self, at: Size, steps: Size, added: Size, year: Size) -> F64 {
+  factor = @sections[at].added_factor[added] * @sections[at].decided_factor[year]
+  @study.sections[at].base_cost(steps * @study.step_cm) * factor
 }
 
 // Returns a year's discounted expected damage, or infinity if its probability isn't allowed.
@@ -102,9 +132,10 @@ pub fn Tables.cost(self, schedule: Schedule) -> F64 {
   for year, discount in @discount {
     var works = 0.0, setup = 0.0, probability = 0.0
     for at, track in schedule {
-      probability = max(probability, @sections[at].probability[track[year]][year])
+      added = @sections[at].added(track, year)
+      probability = max(probability, @sections[at].probability[added][year])
       if is_raised_in(track, year) {
-        works += @raise_cost(at, steps_before(track, year), track[year])
+        works += @raise_cost(at, track[year] - steps_before(track, year), added, year)
         setup = @study.setup_cost
       }
     }

@@ -1,13 +1,15 @@
 import ./model { every_track, model_cost }
-import ./samples { is_about, random_study, sample_section, sample_study }
+import ./samples { is_about, random_study, sample_section, sample_study, with_decisions }
 
 test "a schedule's cost matches the model's" (seed: u32, north_pick: u16, south_pick: u16) {
-  study = random_study(seed, 2, 5, 3)
+  blank = random_study(seed, 2, 5, 3)
+  study = each(blank, with_decisions(blank, seed))
   tables = Tables(study)
   var schedule: Schedule = []
   for at, pick in [north_pick, south_pick] {
+    section = tables.sections[at]
     tracks =
-      every_track(study, study.sections[at]).filter(track => track[4] <= tables.sections[at].top)
+      every_track(study, study.sections[at]).filter(track => section.added(track, 4) <= section.top)
     schedule.push(tracks[Int(pick) % tracks.size])
   }
 
