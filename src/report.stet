@@ -5,6 +5,7 @@ import ./calendar {
   works_by_year, works_cost,
 }
 import ./curve { Probability }
+import ./reach { tallest_track }
 import ./risk {
   YearRisk, is_acceptable, is_over, keeps_limit, periods, probability_at_cap, total_expected_damage,
   yearly_risks,
@@ -44,6 +45,7 @@ fn limit_part(study: Study, risks: [YearRisk]) -> Text {
   years = risks.count(risk => risk.breaks_limit(study)).with_noun("year", "years")
   "the flood probability is over {limit} in {years}, first in {study.first_year + first}.\n"
     + study.sections.filter_map(section => low_cap_line(study, section)).join("")
+    + study.sections.filter_map(section => held_back_line(study, section)).join("")
 }
 
 // Points to a section that can't be raised enough, since the analyst has to change its cap or the
@@ -59,6 +61,20 @@ fn low_cap_line(study: Study, section: Section) -> Text? {
   for year in 0..study.year_count() {
     if is_over(probability_at_cap(study, section, year), study.max_flood_probability) {
       return "Even at {top}, {section.name} is over the limit in {study.first_year + year}.\n"
+    }
+  }
+
+  none
+}
+
+// Points to a section whose cap would do, but which can't be raised enough in time.
+fn held_back_line(study: Study, section: Section) -> Text? {
+  limit = study.max_flood_probability
+  for year, steps in tallest_track(study, section) {
+    if is_over(study.probability_after(section, steps, year), limit)
+        and not is_over(probability_at_cap(study, section, year), limit) {
+      return "Even at {study.height_after(section, steps)} cm, the most it can be by then, "
+        + "{section.name} is over the limit in {study.first_year + year}.\n"
     }
   }
 
@@ -100,15 +116,16 @@ fn calendar_part(study: Study, all_works: [Raise]) -> Text {
       money(works_cost(study, works)),
     ])
     for raise in works {
-      name = study.sections[raise.section].name
-      height = "{raise.from_cm} -> {raise.to_cm}"
-      rows.push([
+      section = study.sections[raise.section]
+      var row: List<Text> = [
         "",
-        "  {name}",
+        "  {section.name}",
         "+{raise.to_cm - raise.from_cm}",
-        height,
+        "{raise.from_cm} -> {raise.to_cm}",
         money(raise.cost(study)),
-      ])
+      ]
+      if study.is_decided(section, raise.year) { row += ["", "decided"] }
+      rows.push(row)
     }
   }
 

@@ -1,8 +1,10 @@
 import random
 import ./curve { Point }
-import ./model { model_cost, model_exceeds, model_probability, model_raise, model_weakest }
+import ./model {
+  model_cost, model_exceeds, model_most_steps, model_probability, model_raise, model_weakest,
+}
 import ./samples {
-  random_schedule, random_study, sample_section, sample_study, section_of_strength,
+  random_schedule, random_study, sample_section, sample_study, section_of_strength, with_decisions,
 }
 import ./search { best_schedule }
 
@@ -434,4 +436,65 @@ test "the margin is given once, from the limit or else from the weakest cap" (se
     expect schedule[at].all(steps => steps == by_steps.find_where(notch => notch <= most))
     expect text.contains("Even at its cap, S{at}") == (by_steps[3] > 3)
   }
+}
+
+test "the printed calendar has just the decided raises marked, and the others in open years" (
+  seed: u32,
+) {
+  study = with_decisions(random_study(seed, 4, 12, 5), seed)
+  rows = rows_under(report(study, best_schedule(study)), "Construction calendar")
+  for section in study.sections {
+    var marked = List<(Int, Int)>(), year = 0, last_year: Int = section.last_raised_year else 0
+    for row in rows {
+      year = row[0].to_int() else year
+      if row[0] != section.name { continue }
+      expect year - last_year >= max(study.min_years_between_raises, 1)
+      last_year = year
+      if row is [_, raise_cm, _, _, "decided"] {
+        marked.push((year, raise_cm.to_int() else panic("a raise")))
+      } else {
+        expect row.size == 4 and year >= study.first_open_year
+      }
+    }
+
+    given = section.decided_raises.map(raise => (Int(raise.year), Int(raise.raise_cm)))
+    expect marked == given.sorted()
+  }
+}
+
+test "the verdict ends with each section that can't be raised enough in time" (seed: u32) {
+  study = with_decisions(random_study(seed, 4, 12, 4), seed)
+  limit = study.max_flood_probability
+  var expected = ""
+  for section in study.sections {
+    cap = (section.max_height_cm - section.height_cm) / 20
+    for year in 0..12 {
+      most = model_most_steps(study, section, year)
+      if model_exceeds(model_probability(study, section, cap, year), limit) { continue }
+      if not model_exceeds(model_probability(study, section, most, year), limit) { continue }
+      expected += "\nEven at {section.height_cm + 20 * most} cm, the most it can be by then, "
+        + "{section.name} is over the limit in {2030 + year}."
+      break
+    }
+  }
+
+  text = report(study, best_schedule(study))
+  verdict = text.split_text("\n\n")[0]
+  expect verdict.ends_with(expected) and verdict.count("by then") == expected.count("by then")
+  expect verdict.starts_with("Acceptable") == not verdict.contains("Even at ")
+}
+
+test "a section can be held back in one year, and capped too low for a later one" {
+  study = Study {
+    ..sample_study(),
+    sea_rise_cm_per_year: 42.0,
+    first_open_year: 2033,
+    sections: [sample_section("North")],
+  }
+
+  expect report(study, best_schedule(study)).lines()[1..4] == [
+    "Even at its cap, North is over the limit in 2035.",
+    "Even at 500 cm, the most it can be by then, North is over the limit in 2031.",
+    "",
+  ]
 }
