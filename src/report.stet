@@ -4,7 +4,9 @@ import ./calendar {
   Raise, capped_sections, capped_since, construction, final_height, is_in_order, raises,
   works_by_year, works_cost,
 }
+import ./conflict { has_no_conflict }
 import ./curve { Probability }
+import ./free_hand { free_hand_outcome }
 import ./reach { tallest_track }
 import ./risk {
   YearRisk, is_acceptable, is_over, keeps_limit, periods, probability_at_cap, total_expected_damage,
@@ -16,7 +18,7 @@ import ./study { Section, Study }
 const longest_odds = 1_000_000_000_000
 
 pub fn report(study: Study, schedule: Schedule) -> Text {
-  proved require is_buildable(study, schedule)
+  proved require has_no_conflict(study), is_buildable(study, schedule)
   claim result.starts_with("Acceptable") == keeps_limit(study, schedule)
 
   verdict = if is_acceptable(study, schedule) { "Acceptable" } else { "NOT ACCEPTABLE" }
@@ -24,13 +26,13 @@ pub fn report(study: Study, schedule: Schedule) -> Text {
 }
 
 fn findings(study: Study, schedule: Schedule) -> Text {
-  proved require is_buildable(study, schedule)
+  proved require has_no_conflict(study), is_buildable(study, schedule)
 
   risks = yearly_risks(study, schedule)
   works = raises(study, schedule)
   [
     limit_part(study, risks),
-    cost_part(study, works, risks),
+    cost_part(study, works, risks) + free_hand_line(study, schedule),
     calendar_part(study, works),
     cap_part(study, schedule),
     weakest_part(study, risks),
@@ -98,6 +100,14 @@ fn cost_part(study: Study, works: [Raise], risks: [YearRisk]) -> Text {
   }
 
   text
+}
+
+fn free_hand_line(study: Study, schedule: Schedule) -> Text {
+  proved require has_no_conflict(study), is_buildable(study, schedule)
+
+  free = free_hand_outcome(study, schedule) else return ""
+  side = if free.is_acceptable { "within" } else { "over" }
+  "With a free hand the total would be {money(free.total)}, {side} the limit.\n"
 }
 
 fn calendar_part(study: Study, all_works: [Raise]) -> Text {
