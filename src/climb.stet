@@ -19,6 +19,17 @@ data Outlook {
 // Returns the schedule with the members' tracks replaced by their cheapest climb, or none if every
 // climb has a year that's riskier than allowed.
 pub fn cheapest_climb(tables: Tables, schedule: Schedule, ladder: Ladder) -> Schedule? {
+  climb_with_gap(tables, schedule, ladder, tables.study.min_years_between_raises)
+}
+
+// Gives one section its best track for what the others do, which has to be safe enough.
+pub fn replanned(tables: Tables, schedule: Schedule, at: Size) -> Schedule {
+  cheapest_climb(tables, schedule, Ladder.of_section(at, tables.sections[at].top))
+    else panic("the top rung is safe enough")
+}
+
+// Returns the cheapest climb whose moves are at least `gap` years apart.
+pub fn climb_with_gap(tables: Tables, schedule: Schedule, ladder: Ladder, gap: Int) -> Schedule? {
   years = tables.study.year_count()
   around = surroundings(tables, schedule, ladder.members)
   bounds = stretch_bounds(tables, ladder.members)
@@ -41,13 +52,13 @@ pub fn cheapest_climb(tables: Tables, schedule: Schedule, ladder: Ladder) -> Sch
     for year, setup in around.setup { building[year] += setup }
     var standing = rung_damage(tables, ladder, rung, around)
     add_decided_costs(edit standing, tables, ladder, rung)
-    (outlook, from_start) = outlook_of(tables, standing, building)
+    (outlook, from_start) = outlook_of(tables, standing, building, gap)
     outlooks[rung] = outlook
     least_cost = from_start
   }
 
   if not least_cost.is_finite() { return none }
-  path = best_path(tables, ladder, outlooks)
+  path = best_path(tables, ladder, outlooks, gap)
   var climbed = copy schedule
   for member, at in ladder.members {
     for year, decided in tables.sections[at].decided {
@@ -139,13 +150,13 @@ fn add_decided_costs(edit yearly: [F64], tables: Tables, ladder: Ladder, rung: S
 }
 
 // Returns the first year in which works may follow those of `year`, or else the end of the study.
-fn next_chance(tables: Tables, year: Size) -> Size {
-  year + min(max(tables.study.min_years_between_raises, 1), tables.study.year_count() - year)
+fn next_chance(tables: Tables, year: Size, gap: Int) -> Size {
+  year + min(max(gap, 1), tables.study.year_count() - year)
 }
 
 // Chooses between waiting and building in each year, from the last one back. It also returns the
 // least cost of the whole study from this rung. In a tie, it waits.
-fn outlook_of(tables: Tables, standing: [F64], building: [F64]) -> (Outlook, F64) {
+fn outlook_of(tables: Tables, standing: [F64], building: [F64], gap: Int) -> (Outlook, F64) {
   years = standing.size
   var when_free = List.filled(years + 1, 0.0)
   var outlook = Outlook { after_works: List.filled(years, 0.0), builds: List.filled(years, false) }
@@ -154,7 +165,7 @@ fn outlook_of(tables: Tables, standing: [F64], building: [F64]) -> (Outlook, F64
     outlook.builds[year] = building[year] < waiting
     when_free[year] = min(building[year], waiting)
 
-    free_year = next_chance(tables, year)
+    free_year = next_chance(tables, year, gap)
     var total = when_free[free_year]
     for yearly in standing[year..free_year] { total += yearly }
     outlook.after_works[year] = total
@@ -164,7 +175,7 @@ fn outlook_of(tables: Tables, standing: [F64], building: [F64]) -> (Outlook, F64
 }
 
 // Follows the cheapest choices forward, and returns the rung for each year.
-fn best_path(tables: Tables, ladder: Ladder, outlooks: [Outlook]) -> Track {
+fn best_path(tables: Tables, ladder: Ladder, outlooks: [Outlook], gap: Int) -> Track {
   var path: Track = [], rung: Size = 0
   while path.size < tables.study.year_count() {
     year = path.size
@@ -180,7 +191,7 @@ fn best_path(tables: Tables, ladder: Ladder, outlooks: [Outlook]) -> Track {
     })
 
     rung += 1 + (totals.find_min_by(total => total) else panic("the top rung never builds"))
-    path.grow_to(next_chance(tables, year), rung)
+    path.grow_to(next_chance(tables, year, gap), rung)
   }
 
   path

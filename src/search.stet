@@ -1,13 +1,15 @@
 // Improves a schedule until none of its moves helps. The moves only propose schedules, and
 // `Search.consider` checks them, so the rules hold whatever a move does.
-import ./climb { cheapest_climb }
+import ./climb { cheapest_climb, climb_with_gap, replanned }
 import ./conflict { has_no_conflict }
 import ./ladder { Ladder }
 import ./reach { tallest_schedule }
 import ./risk {
   can_keep_limit, tallest_is_safest, check_safety, is_safe_enough, keeps_limit, lower_stays_within,
 }
-import ./schedule { Schedule, check_schedule, is_buildable, is_raised_in, steps_before }
+import ./schedule {
+  Schedule, check_schedule, check_track, is_buildable, is_raised_in, steps_before,
+}
 import ./study { Study }
 import ./tables { Tables, highest_schedule }
 
@@ -120,18 +122,33 @@ fn Search.consider(edit self, take proposal: Schedule) {
 }
 
 fn Search.try_ladder(edit self, ladder: Ladder) {
-  if cheapest_climb(@tables, @best, ladder) is some(climbed) { return @consider(climbed) }
+  if @tables.has_closed_years { return @try_staggered(ladder) }
+  @consider(cheapest_climb(@tables, @best, ladder) else panic("the top rung is safe enough"))
+}
 
-  // A group may have no safe climb if its members are open in different years.
-  open = @tables.sections[ladder.members[0]].is_open
-  if ladder.members.all(at => @tables.sections[at].is_open == open) {
-    panic("the top rung is safe enough")
+// Sections that are open in different years may need works that are closer than the gap, so this
+// lets the group move in any year, and then replans the members that were raised too often. Even
+// so, the ladder may have no safe climb.
+fn Search.try_staggered(edit self, ladder: Ladder) {
+  study = @tables.study
+  var climbed = climb_with_gap(@tables, @best, ladder, 1) else return
+  hasty = ladder.members.filter(at => {
+    most_steps = study.steps_to_cap(study.sections[at])
+    not check_track(climbed[at], most_steps, study.min_years_between_raises)
+  })
+
+  for at in hasty { climbed = replanned(@tables, climbed, at) }
+  @consider(climbed)
+
+  // Unless some were replanned, that was at least as cheap as a climb that keeps the gap.
+  if not hasty.is_empty() {
+    @consider(cheapest_climb(@tables, @best, ladder) else return)
   }
 }
 
 // Gives each section in turn its best schedule for what the others do.
 fn Search.replan_sections(edit self) {
-  for at in 0..@best.size { @try_ladder(Ladder.of_section(at, @tables.sections[at].top)) }
+  for at in 0..@best.size { @consider(replanned(@tables, @best, at)) }
 }
 
 // Raising one section gains nothing while another is as weak, and leaving a joint work costs a new

@@ -242,3 +242,9 @@ test "a first open year or a past raise that's early enough changes nothing" (se
   sections = blank.sections.map(section => Section { ..section, last_raised_year: 2027 })
   expect best_schedule(Study { ..blank, first_open_year: 2030, sections }) == best_schedule(blank)
 }
+
+// With the whole gap between any two works of a group, the search misses these by 10.6% and 2.7%.
+test "these rings with decided raises need staggered works to get the cheapest schedule" {
+  expect percent_over_least(with_decisions(random_study(328, 3, 10, 5), 328)) == 0.0
+  expect percent_over_least(with_decisions(random_gap_study(147, 3, 50, 4, 15), 147)) == 0.0
+}

@@ -22,17 +22,21 @@ pub data Tables {
   flood_cost: List<F64>,  // by year, discounted
   allowed: List<F64>,     // by year
   sections: List<SectionTable>,
+  has_closed_years: Bool,
 }
 
 pub fn Tables.new(study: Study) -> Tables {
   years = study.year_count()
   allowed = allowed_probabilities(study)
+  sections = study.sections.map(section => section_table(study, section, allowed))
+  has_closed_years = sections.any(section => section.is_open.has(false))
   Tables {
     study,
     discount: List.filled_by(years, year => study.discount(year)),
     flood_cost: List.filled_by(years, year => study.damage_in(year) * study.discount(year)),
     allowed,
-    sections: study.sections.map(section => section_table(study, section, allowed)),
+    sections,
+    has_closed_years,
   }
 }
 
