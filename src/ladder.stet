@@ -15,6 +15,13 @@ pub fn Ladder.of_section(at: Size, top: Size) -> Ladder {
   Ladder { members: [at], rungs: List.filled_by(top + 1, steps => [steps]) }
 }
 
+// Returns that ladder without some numbers of added steps. Every climb starts at 0, so that stays.
+pub fn Ladder.skipping(at: Size, top: Size, skipped: [Int]) -> Ladder {
+  var ladder = Ladder.of_section(at, top)
+  ladder.rungs.retain(rung => rung[0] == 0 or not skipped.has(rung[0]))
+  ladder
+}
+
 // Returns the ladder that always raises whichever member is the weakest in `year`. A move along it
 // is a joint work that brings the whole group up to one level of safety.
 pub fn Ladder.weakest_first(tables: Tables, members: [Size], year: Size) -> Ladder {

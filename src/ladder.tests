@@ -27,3 +27,8 @@ test "a ladder through a schedule has a rung for each of its states" {
   expect Ladder.through(Tables(uneven_ring()), [0, 1], schedule).rungs
     == [[0, 0], [1, 0], [2, 0], [2, 1], [2, 2], [3, 2], [4, 2]]
 }
+
+test "a ladder can skip any rung but the first" {
+  expect Ladder.skipping(0, 4, [3, 2]).rungs == [[0], [1], [4]]
+  expect Ladder.skipping(0, 2, [0, 1]).rungs == [[0], [2]]
+}

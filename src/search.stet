@@ -65,6 +65,11 @@ pub fn best_schedule(study: Study) -> Schedule {
 
 fn Search.whole_ring(self) -> List<Size> { List.filled_by(@best.size, at => at) }
 
+// Lists the sections that have a raise in a year, other than a decided one.
+fn Search.added_in(self, year: Size) -> List<Size> {
+  @whole_ring().filter(at => @tables.sections[at].is_open[year] and is_raised_in(@best[at], year))
+}
+
 // Replans each section and then the whole ring, until neither helps.
 fn Search.settle(edit self) {
   loop {
@@ -76,7 +81,7 @@ fn Search.settle(edit self) {
 }
 
 // Also tries joint works of every pair of sections and of all but one, and once those don't help,
-// splitting each work. They're many, so they're kept for the best attempt.
+// splitting or resizing each work. They're many, so they're kept for the best attempt.
 fn Search.polish(edit self) {
   loop {
     cost_before = @cost
@@ -87,7 +92,11 @@ fn Search.polish(edit self) {
 
     @settle()
     if @cost < cost_before { continue }
-    for year in 0..@tables.study.year_count() { @split_work(year) }
+    for year in 0..@tables.study.year_count() {
+      @split_work(year)
+      if @tables.has_closed_years { @resize_work(year) }
+    }
+
     if not (@cost < cost_before) { return }
   }
 }
@@ -97,8 +106,7 @@ fn Search.polish(edit self) {
 // that has more than a pair.
 fn Search.split_work(edit self, year: Size) {
   sections = @tables.sections
-  var raised =
-    @whole_ring().filter(at => sections[at].is_open[year] and is_raised_in(@best[at], year))
+  var raised = @added_in(year)
   raised.sort_by(at => {
     sections[at].probability[steps_before(@best[at], year) - sections[at].decided[year]][year]
   })
@@ -106,6 +114,24 @@ fn Search.split_work(edit self, year: Size) {
   for left_out in 0..raised.size - 2 by raised.size / most_cuts + 1 {
     @replan_jointly(raised[..raised.size - left_out])
     @replan_jointly(raised[left_out..])
+  }
+}
+
+// No ladder takes sections a step up or down together if they reach their heights in different
+// years. So this bars each from the height that it has after a work, and from one next to it, and
+// then lets each replan freely.
+fn Search.resize_work(edit self, year: Size) {
+  if @added_in(year).is_empty() { return }
+  for side in [-1, 1] {
+    var resized = copy @best
+    for at, section in @tables.sections {
+      added = section.added(@best[at], year)
+      ladder = Ladder.skipping(at, section.top, [added, added + side])
+      resized = cheapest_climb(@tables, resized, ladder) else continue
+    }
+
+    for at in 0..resized.size { resized = replanned(@tables, resized, at) }
+    @consider(resized)
   }
 }
 

@@ -248,3 +248,17 @@ test "these rings with decided raises need staggered works to get the cheapest s
   expect percent_over_least(with_decisions(random_study(328, 3, 10, 5), 328)) == 0.0
   expect percent_over_least(with_decisions(random_gap_study(147, 3, 50, 4, 15), 147)) == 0.0
 }
+
+// Without that, the search misses these by 1.3%, 2.0% and 2.7%.
+test "these rings with decided raises need a work resized to get the cheapest schedule" {
+  seed: u32 = each(133, 3673, 4628)
+  expect percent_over_least(with_decisions(random_study(seed, 2, 8, 5), seed)) == 0.0
+}
+
+test "these small rings with decided raises get the cheapest schedule" {
+  for seed in u32(0)..100 {
+    for ring in [random_study(seed, 2, 8, 5), random_study(seed, 3, 10, 5)] {
+      expect percent_over_least(with_decisions(ring, seed)) == 0.0
+    }
+  }
+}
