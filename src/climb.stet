@@ -41,10 +41,8 @@ pub fn climb_with_gap(tables: Tables, schedule: Schedule, ladder: Ladder, gap: I
     var building = List.filled(years, F64.infinity())
     for stretch in 1..bounds.size {
       (start, end) = (bounds[stretch - 1], bounds[stretch])
-      for higher in rung + 1..ladder.rungs.size {
-        cost = move_cost(tables, ladder, rung, higher, start)
-        if cost == F64.infinity() { break }  // Every longer move raises the closed member too.
-        afterward = outlooks[higher].after_works[start..end]
+      for above, cost in move_costs(tables, ladder, rung, start) {
+        afterward = outlooks[rung + 1 + above].after_works[start..end]
         keep_cheaper(edit building[start..end], cost, tables.discount[start..end], afterward)
       }
     }
@@ -99,18 +97,31 @@ fn surroundings(tables: Tables, schedule: Schedule, members: [Size]) -> Surround
   Surroundings { probability, setup }
 }
 
-// Returns the cost of the raises between two rungs, without the setup cost and before discounting.
-// It's infinite if one of them is of a section that's closed in `year`.
-fn move_cost(tables: Tables, ladder: Ladder, from: Size, to: Size, year: Size) -> F64 {
-  var total = 0.0
+// Returns the cost of the raises from a rung to each higher one, without the setup cost and before
+// discounting. It stops short of the first that would raise a section that's closed in `year`.
+fn move_costs(tables: Tables, ladder: Ladder, from: Size, year: Size) -> List<F64> {
+  higher = ladder.rungs[from + 1..]
+  var totals = List.filled(higher.size, 0.0)
   for member, at in ladder.members {
-    (before, after) = (ladder.rungs[from][member], ladder.rungs[to][member])
-    if after == before { continue }
-    if not tables.sections[at].is_open[year] { return F64.infinity() }
-    total += tables.raise_cost(at, after - before, after, year)
+    before = ladder.rungs[from][member]
+    if not tables.sections[at].is_open[year] {
+      totals.truncate(higher.partition_point(rung => rung[member] == before))
+      continue
+    }
+
+    // Most rungs leave this member as it was on the one below.
+    var after = before, cost = 0.0
+    for above in 0..totals.size {
+      if higher[above][member] != after {
+        after = higher[above][member]
+        cost = tables.raise_cost(at, after - before, after, year)
+      }
+
+      totals[above] += cost
+    }
   }
 
-  total
+  totals
 }
 
 // For each year, tries one more move, which costs `cost` and then `afterward`.
@@ -128,7 +139,8 @@ fn rung_damage(tables: Tables, ladder: Ladder, rung: Size, around: Surroundings)
   var ring = copy around.probability
   for member, at in ladder.members {
     for year, probability in tables.sections[at].probability[ladder.rungs[rung][member]] {
-      ring[year] = max(ring[year], probability)
+      // This is quicker than `max`, which has to allow for a NaN.
+      ring[year] = if probability > ring[year] { probability } else { ring[year] }
     }
   }
 
@@ -184,10 +196,9 @@ fn best_path(tables: Tables, ladder: Ladder, outlooks: [Outlook], gap: Int) -> T
       continue
     }
 
-    totals = List.filled_by(outlooks.size - rung - 1, above => {
-      higher = rung + 1 + above
-      move_cost(tables, ladder, rung, higher, year) * tables.discount[year]
-        + outlooks[higher].after_works[year]
+    costs = move_costs(tables, ladder, rung, year)
+    totals = List.filled_by(costs.size, above => {
+      costs[above] * tables.discount[year] + outlooks[rung + 1 + above].after_works[year]
     })
 
     rung += 1 + (totals.find_min_by(total => total) else panic("the top rung never builds"))

@@ -140,7 +140,16 @@ pub fn allowed_probability(study: Study, tallest: Schedule, year: Size) -> Proba
   }
 
   limit = study.max_flood_probability
-  reachable = risk_in(study, tallest, year).probability
+  var reachable: Probability = limit
+  for at in 0..study.sections.size {
+    lowest = section_probability(study, tallest, at, year)
+    if lowest > reachable { reachable = lowest }
+  }
+
+  prove every at in 0..study.sections.size {
+    section_probability(study, tallest, at, year) <= reachable
+  }
+
   proof lower_stays_within(limit)
   if is_over(reachable, limit) { reachable } else { limit }
 }

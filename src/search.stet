@@ -136,6 +136,7 @@ fn Search.resize_work(edit self, year: Size) {
 }
 
 fn Search.consider(edit self, take proposal: Schedule) {
+  if proposal == @best { return }  // Most moves find nothing new.
   if not check_schedule(@tables.study, proposal) { panic("a move follows the building rules") }
   cost = @tables.cost(proposal)
   if cost < @cost * (1.0 - least_gain) {
