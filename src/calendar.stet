@@ -1,6 +1,6 @@
 // The works that a schedule calls for, what they cost, and which sections they take to the cap.
 import ./schedule { Schedule, is_buildable, is_raised_in, rises_in, steps_before }
-import ./study { Study }
+import ./study { DecidedRaise, Study }
 
 pub data Raise { year: Size, section: Size, from_cm: Int, to_cm: Int }
 
@@ -17,6 +17,22 @@ pub spec fn may_follow(study: Study, earlier: Raise, later: Raise) -> Bool {
   earlier.section != later.section
     or (earlier.to_cm <= later.from_cm
       and later.year - earlier.year >= study.min_years_between_raises)
+}
+
+// The raise is just the one that was decided for section `at`.
+spec fn carries_out(study: Study, raise: Raise, at: Int, decided: DecidedRaise) -> Bool {
+  raise.section == at
+    and study.first_year + raise.year == decided.year
+    and raise.to_cm - raise.from_cm == decided.raise_cm
+}
+
+// The raise is decided or in an open year, and it's long enough after the one before the study.
+spec fn is_not_early(study: Study, raise: Raise) -> Bool {
+  section = study.sections.get(raise.section) else return false
+  year = study.first_year + raise.year
+  (year >= study.first_open_year or any decided in section.decided_raises {
+    carries_out(study, raise, raise.section, decided)
+  }) and if section.last_raised_year is some(last) { year - last >= study.min_years_between_raises }
 }
 
 spec fn is_scheduled(study: Study, schedule: Schedule, raise: Raise) -> Bool {
@@ -50,6 +66,17 @@ proof fn scheduled_may_follow(study: Study, schedule: Schedule, earlier: Raise, 
   claim may_follow(study, earlier, later)
 }
 
+// The calendar has the raises of the years before `year`, and those in it of sections before `end`.
+spec fn lists_up_to(calendar: [Raise], schedule: Schedule, year: Int, end: Int) -> Bool {
+  every at, track in schedule {
+    every past in 0..=year {
+      if rises_in(track, past) and (past < year or at < end) {
+        any raise in calendar { raise.section == at and raise.year == past }
+      }
+    }
+  }
+}
+
 // Lists all of the schedule's raises by year, and within a year in the study's order.
 pub fn raises(study: Study, schedule: Schedule) -> List<Raise> {
   proved require is_buildable(study, schedule)
@@ -57,6 +84,13 @@ pub fn raises(study: Study, schedule: Schedule) -> List<Raise> {
   claim result.size == range_list(0, study.year_count()).sum(year => raise_count(schedule, year))
   claim every raise in result { is_sound(study, raise) }
   claim is_in_order(result)
+  claim every raise in result { is_not_early(study, raise) }
+
+  claim every at, section in study.sections {
+    every decided in section.decided_raises {
+      any raise in result { carries_out(study, raise, at, decided) }
+    }
+  }
 
   claim every later in 0..result.size {
     every earlier in 0..later { may_follow(study, result[earlier], result[later]) }
@@ -67,6 +101,7 @@ pub fn raises(study: Study, schedule: Schedule) -> List<Raise> {
   var found = List<Raise>()
   for year in 0..study.year_count() {
     invariant is_in_order(found)
+    invariant lists_up_to(found, schedule, year, 0)
     invariant found.size == range_list(0, year).sum(past => raise_count(schedule, past))
 
     spec earlier_count = found.size
@@ -77,6 +112,7 @@ pub fn raises(study: Study, schedule: Schedule) -> List<Raise> {
       }
 
       invariant found.size == earlier_count + raise_count(schedule[..at], year)
+      invariant lists_up_to(found, schedule, year, at)
 
       if not is_raised_in(track, year) { continue }
       section = study.sections[at]

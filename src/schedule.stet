@@ -1,5 +1,5 @@
 // A schedule of raises, and the rules that say whether it can be built.
-import ./study { Section, Study }
+import ./study { DecidedRaise, Section, Study }
 
 // For each year, how many steps a section stands above its present height. A raise counts from the
 // start of its year.
@@ -28,14 +28,12 @@ pub spec fn follows_rules(track: [Size], most_steps: Int, min_gap: Int) -> Bool 
     }
 }
 
-// Every decided raise is built, in exactly its year and size.
-pub spec fn builds_decided(study: Study, section: Section, track: [Size]) -> Bool {
-  every raise in section.decided_raises {
-    year = raise.year - study.first_year
-    rises_in(track, year)
-      and (track[year] - if year == 0 { 0 } else { track[year - 1] }) * study.step_cm
-        == raise.raise_cm
-  }
+// The track has this raise, in exactly its year and size.
+pub spec fn is_built(study: Study, track: [Size], raise: DecidedRaise) -> Bool {
+  year = raise.year - study.first_year
+  rises_in(track, year)
+    and (track[year] - if year == 0 { 0 } else { track[year - 1] }) * study.step_cm
+      == raise.raise_cm
 }
 
 // No other raise comes before the first open year, and none is too soon after the past one.
@@ -55,7 +53,7 @@ pub spec fn is_never_early(study: Study, section: Section, track: [Size]) -> Boo
 pub spec fn is_buildable_track(study: Study, section: Section, track: [Size]) -> Bool {
   track.size == study.year_count()
     and follows_rules(track, study.steps_to_cap(section), study.min_years_between_raises)
-    and builds_decided(study, section, track)
+    and (every raise in section.decided_raises { is_built(study, track, raise) })
     and is_never_early(study, section, track)
 }
 
@@ -86,7 +84,7 @@ pub fn check_track(track: [Size], most_steps: Size, min_gap: Int) -> Bool {
 }
 
 fn check_decided(study: Study, section: Section, track: [Size]) -> Bool {
-  claim result == builds_decided(study, section, track)
+  claim result == every raise in section.decided_raises { is_built(study, track, raise) }
 
   section.decided_raises.all(raise => {
     year = raise.year - study.first_year

@@ -52,8 +52,9 @@ pub fn highest_schedule(study: Study) -> Schedule {
 }
 
 fn top_steps(study: Study, section: Section, allowed: [F64]) -> Size {
+  require allowed.size == study.year_count()
   claim result <= spare_steps(study, section)
-  claim result == spare_steps(study, section) or every year in 0..allowed.size {
+  claim result == spare_steps(study, section) or every year in 0..study.year_count() {
     steps = earliest_track(study, section, result)[year]
     is_within(study.probability_after(section, steps, year), allowed[year])
   }
