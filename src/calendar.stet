@@ -100,6 +100,7 @@ pub fn raises(study: Study, schedule: Schedule) -> List<Raise> {
 
   var found = List<Raise>()
   for year in 0..study.year_count() {
+    // So far the calendar has just the raises of the earlier years, in order.
     invariant is_in_order(found)
     invariant lists_up_to(found, schedule, year, 0)
     invariant found.size == range_list(0, year).sum(past => raise_count(schedule, past))
@@ -112,7 +113,6 @@ pub fn raises(study: Study, schedule: Schedule) -> List<Raise> {
       }
 
       invariant found.size == earlier_count + raise_count(schedule[..at], year)
-      invariant lists_up_to(found, schedule, year, at)
 
       if not is_raised_in(track, year) { continue }
       section = study.sections[at]

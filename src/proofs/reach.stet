@@ -20,15 +20,6 @@ proof fn steps_of_one_year(study: Study, decided: [DecidedRaise], year: Int) {
   if decided.size > 0 { steps_of_one_year(study, decided[..decided.size - 1], year) }
 }
 
-proof fn steps_never_fall(study: Study, decided: [DecidedRaise], year: Int, later: Int) {
-  require year <= later, every raise in decided { raise.raise_cm > 0 }
-  claim steps_by(study, decided, year) <= steps_by(study, decided, later)
-
-  if decided.size > 0 {
-    steps_never_fall(study, decided[..decided.size - 1], year, later)
-  }
-}
-
 proof fn steps_at_both_ends(study: Study, decided: [DecidedRaise]) {
   require every raise in decided {
     study.first_year <= raise.year <= study.last_year and raise.raise_cm % study.step_cm == 0
@@ -59,20 +50,14 @@ proof fn one_added_raise_fits(
 
   decided = section.decided_raises
   steps_at_both_ends(study, decided)
-  prove every year in 1..track.size { track[year - 1] <= track[year] } by {
-    steps_never_fall(study, decided, year - 1, year)
-  }
+  prove every year in 1..track.size { track[year - 1] <= track[year] }
+  prove every year in 0..track.size { track[year] <= study.steps_to_cap(section) }
 
-  prove every year in 0..track.size { track[year] <= study.steps_to_cap(section) } by {
-    steps_never_fall(study, decided, year, track.size - 1)
-  }
-
+  // It rises only in the decided years and in one open year, and those all keep the gap.
   prove every year in 0..track.size {
     if rises_in(track, year) {
       year == first or any raise in decided { raise.year == study.first_year + year }
     }
-  } by {
-    steps_of_one_year(study, decided, year)
   }
 
   prove every raise in decided { is_built(study, track, raise) } by {
@@ -110,7 +95,6 @@ proof fn added_steps_are_limited(study: Study, section: Section, track: [Size], 
   claim every year in 0..track.size {
     added_by(study, section, track, year) <= if year < first { 0 } else { room(study, section) }
   } by {
-    steps_at_both_ends(study, section.decided_raises)
     added_steps_grow_when_open(study, section, track, -1, year)
     added_steps_grow_when_open(study, section, track, year, track.size - 1)
   }
