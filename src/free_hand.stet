@@ -19,8 +19,7 @@ pub fn free_hand_outcome(study: Study, schedule: Schedule) -> Outcome? {
   found = outcome(free, best_schedule(free))
   own = outcome(study, schedule)
 
-  // A free hand could build the study's own schedule too, so if that's cheaper the search missed
-  // it.
+  // A free hand could build `schedule` too, so if that's cheaper, the search has missed.
   if own.is_acceptable and own.total < found.total { own } else { found }
 }
 

@@ -3,7 +3,7 @@
 part proofs/reach
 
 import ./conflict { has_no_conflict, is_consistent }
-import ./schedule { Schedule, Track, is_buildable, is_buildable_track, rises_in, is_built }
+import ./schedule { Schedule, Track, is_buildable, is_buildable_track, is_built, rises_in }
 import ./study { DecidedRaise, Section, Study }
 
 spec fn steps_by(study: Study, decided: [DecidedRaise], year: Int) -> Int {

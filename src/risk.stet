@@ -200,13 +200,9 @@ pub fn check_safety(study: Study, schedule: Schedule) -> Bool {
 
   tallest = tallest_schedule(study)
   for year in 0..study.year_count() {
-    proof lower_stays_within(allowed_probability(study, tallest, year))
-    if is_over(
-      risk_in(study, schedule, year).probability,
-      allowed_probability(study, tallest, year),
-    ) {
-      return false
-    }
+    allowed = allowed_probability(study, tallest, year)
+    proof lower_stays_within(allowed)
+    if is_over(risk_in(study, schedule, year).probability, allowed) { return false }
   }
 
   true

@@ -63,7 +63,7 @@ test "expected damage grows with the economy, and is discounted" {
   expect is_about(expected_damage(study, 2, 0.001), 0.5625)
 }
 
-// This is `caps_are_safest`, which the proof that a reachable limit is kept takes as given.
+// This is `tallest_is_safest`, which the proof that a reachable limit is kept takes as given.
 test "on any curve and in any sea, each step leaves a section at least as safe" (seed: u32) {
   var rng = random.new(seed)
   for step_cm in [1, 10, 1_000_000] {

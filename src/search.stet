@@ -5,7 +5,7 @@ import ./conflict { has_no_conflict }
 import ./ladder { Ladder }
 import ./reach { tallest_schedule }
 import ./risk {
-  can_keep_limit, tallest_is_safest, check_safety, is_safe_enough, keeps_limit, lower_stays_within,
+  can_keep_limit, check_safety, is_safe_enough, keeps_limit, lower_stays_within, tallest_is_safest,
 }
 import ./schedule {
   Schedule, check_schedule, check_track, is_buildable, is_raised_in, steps_before,

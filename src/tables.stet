@@ -72,11 +72,10 @@ fn section_table(study: Study, section: Section, allowed: [F64]) -> SectionTable
   years = study.year_count()
   decided = earliest_track(study, section, 0)
   open = List.filled_by(years, year => is_open(study, section, year))
+  later_years: List<Size> = List.filled_by(years - 1, year => year + 1)
   top = top_steps(study, section, allowed)
   SectionTable {
-    turns: List
-      .filled_by(years - 1, year => Size(year + 1))
-      .filter(year => open[year] != open[year - 1]),
+    turns: later_years.filter(year => open[year] != open[year - 1]),
     top,
     probability: List.filled_by(top + 1, added => {
       List.filled_by(years, year => study.probability_after(section, decided[year] + added, year))
