@@ -66,6 +66,7 @@ centimeters. Money is in any one unit, such as millions of euros, at constant pr
 | `step_cm` | Every raise is a whole number of these steps. |
 | `min_years_between_raises` | The least time between two raises of the same section. |
 | `setup_cost` | Paid once in each year with works, however many sections join. The default is 0. |
+| `first_open_year` | The earliest year for a raise that the program chooses. By default every year is open. |
 | `sections` | A list of sections, with the fields below. |
 
 | A section's field | Meaning |
@@ -76,18 +77,65 @@ centimeters. Money is in any one unit, such as millions of euros, at constant pr
 | `cost_per_cm` | The cost of each centimeter of a raise. |
 | `fixed_cost` | The section's own cost for each raise. The default is 0. |
 | `cost_growth_percent_per_cm` | How much dearer a whole raise gets for each centimeter that it ends above the present height. It compounds, and the default is 0. |
+| `decided_raises` | Optional. Raises that are built as given, each a `year` and its `raise_cm`, in any order. |
+| `last_raised_year` | Optional. The year of its last raise before the study, which `height_cm` already includes. It costs nothing, and counts toward the minimum gap. |
+
+## Works that are already decided
+[examples/decided.json](examples/decided.json) is the same polder with three more lines. The study
+has `"first_open_year": 2033`, the old harbor has `"last_raised_year": 2025`, and the sea wall has
+`"decided_raises": [{"year": 2034, "raise_cm": 40}]`.
+
+    tmp/dike examples/decided.json
+
+    Acceptable: the flood probability is within the limit of 1 in 1,000 in every year.
+
+    Cost, discounted to 2030
+    Construction           132.20
+    Expected flood damage  100.33
+    Total                  232.52
+    Joint works save 38.36 in setup.
+    With a free hand the total would be 215.69, within the limit.
+
+    Construction calendar
+    Year  Work          Raise cm   Height cm   Cost  Year's cost
+    2034  Joint setup                         25.00        89.32
+            Sea wall         +40  720 -> 760  39.00               decided
+            River bend       +50  540 -> 590  25.33
+    2061  Joint setup                         25.00       165.46
+    ...
+
+A decided raise is built in exactly its year and size, even before `first_open_year`, and other
+sections may share its setup. The program adds raises before, between and after the decided ones.
+They keep the minimum gap on both sides, and leave room under the cap for those still to come. If
+that holds a section below the height that the limit needs, the verdict names it, as in
+`Even at 530 cm, the most it can be by then, North is over the limit in 2034.`
+
+**To price and judge a plan of your own,** enter it as `decided_raises`, and put `first_open_year`
+after `last_year`.
+
+The "free hand" line gives the total and the verdict without `decided_raises` and `first_open_year`,
+though with `last_raised_year`. If your schedule is acceptable and cheaper than that, the search has
+missed, and the line gives your total. It has no say in the exit code.
+
+A study is refused, with the section's name, for:
+- a decided raise that's outside the study's years, or isn't a positive whole number of steps
+- two raises of a section, past or decided, in the same year or closer than the minimum gap
+- decided raises that together pass the cap
+- a `last_raised_year` that isn't before `first_year`.
 
 ## The limit
 A probability is over the limit only if it exceeds it by **more than a trillionth (1e-12) of the
 limit**. So a dike that's exactly at the limit keeps it despite rounding, and 0.0010000000001 still
 breaks a limit of 0.001. The margin is fixed, and the schedule, the report and the exit code all go
-by it. In a year when the caps put the limit out of reach, the ring is as safe as they allow, to the
+by it. In a year when no schedule can keep the limit, the ring is as safe as it can be, to the
 same margin. Odds are rounded down, unless they're within that margin of the nearest figure.
 
 ## How it searches
 Dynamic programming gives one section its cheapest schedule while the others keep theirs. The same
 method tries joint works for the whole ring, for each pair of sections, for all but one, and for the
-strongest and the weakest sections of each work. The search ends when nothing helps.
+strongest and the weakest sections of each work. The search ends when nothing helps. If past or
+decided raises or `first_open_year` close any year to a section, it also tries works that different
+sections do less than the gap apart, and making each work a step larger or smaller.
 
 **It may miss the cheapest schedule, and nothing bounds by how much.** This is how it did against an
 exact solver on made-up rings. Those of eight or more are small rings with their sections cut into
@@ -114,15 +162,21 @@ These are proved for every study that gets a report, with the limit's margin of 
 - The report begins with "Acceptable" exactly when every section is within the limit in every year.
   Apart from `--help`, exit codes 0 and 1 come only after the report of the given study is printed
   in full. Then 0 means that the limit is kept, and 1 that it's broken.
-- If raising every section to its cap would keep the limit, the schedule keeps it too. It also does
-  if any other schedule would, provided that no section is safer below its cap than at it. That
+- Building as high and as soon as the rules allow gives the *tallest schedule*. No schedule that
+  keeps the rules has any section higher than that one does, in any year.
+- If the tallest schedule would keep the limit, the one given keeps it too. It also does if any other
+  schedule would, provided that no section is safer below its tallest height than at it. That
   proviso is only tested.
-- In each year the ring is within the limit, unless a section is over it even at its cap. The ring
-  is then within the same margin of the weakest such section at its cap.
+- In each year the ring is within the limit, unless a section is over it even at the most that it
+  can be by then. The ring is then within the same margin of the weakest such section at that height.
 - Take a section's height in a year, less the sea's rise so far. The section is never counted as
   safer than a point of its curve above that height, or likelier to fail than one below it.
 - The calendar has every raise of the schedule once, in order of year. Heights never fall or pass
-  their caps, and raises are whole steps, at least the minimum number of years apart.
+  their caps, and raises are whole steps, at least the minimum number of years apart. That includes
+  decided raises, and the gap after `last_raised_year`.
+- Every decided raise is in the calendar, in its year and size, and no other raise comes before
+  `first_open_year`.
+- The check of past and decided raises objects to exactly the four things that are listed above.
 - All of a year's raises are grouped into one work, which holds no other year's. That a work is
   charged one setup is only tested.
 - Each year's risk is the highest of any section. The one named weakest is the first in the study
@@ -141,13 +195,14 @@ separate, plain model:
   the "Even at" lines, the OVER LIMIT marks and the odds. So are probabilities on sheer curves, at
   heights of up to a billion centimeters.
 - **The costs and the printing.** Each part of the report is compared with the model on generated
-  schedules, which have ties, many periods, capped sections and joint works.
+  schedules, which have ties, many periods, capped sections and joint works. So are the `decided`
+  marks, the "most it can be" lines and the free hand's total, on generated studies.
 - **How cheap the schedule is.** The tests try every schedule of small rings, and use an exact solver
   for up to 120 years, gaps of up to 30, and rings cut into up to 32 parts. For one section, the gaps
   go past 60 years.
 - **Exit codes 2 and 3,** and their messages.
 
 Two things are checked at run time. The study's own rules, such as its ranges, are checked as it's
-read. The search starts from a schedule that's proved to keep the building rules, and the limit if
-the caps allow. Each one that it moves to goes through a proved check of both. Only a bug could fail
-that check, and the program would then panic, with no report.
+read. The search starts from a schedule that's proved to keep the building rules, and the limit where
+it can be kept. Each one that it moves to goes through a proved check of both. Only a bug could
+fail that check, and the program would then panic, with no report.

@@ -27,6 +27,11 @@ expect_exit 1 "$PROGRAM" - < low_cap.json
 expect_text out 'NOT ACCEPTABLE'
 expect_text out 'Even at its cap, Old harbor is over the limit in 2108.'
 
+expect_exit 0 "$PROGRAM" "$(dirname "$example")/decided.json"
+expect_text out 'Total                  232.52'
+expect_text out 'With a free hand the total would be 215.69, within the limit.'
+expect_text out 'Sea wall         +40  720 -> 760  39.00               decided'
+
 expect_exit 2 "$PROGRAM" missing
 expect_text err 'no such file or folder'
 
