@@ -153,9 +153,28 @@ Every row was measured with the search as it is now.
 | 15 | 40 | 15 | 100 | 2 | 0.12% |
 | 16 | 80 | 30 | 100 | 3 | 5.20% |
 
+These rings each have at least one decided raise. About half of their sections have a recent raise,
+and about half of the studies open late. In the last two rows, setups and fixed costs are ten times
+as high, and floods cost ten times as much.
+
+| Sections | Years | Minimum gap | Rings | Missed the cheapest | Worst miss seen |
+|-|-|-|-|-|-|
+| 1 | 150 | 30 | 200 | 0 | |
+| 2 | 60 to 120 | 15 to 30 | 700 | 10 | 7.12% |
+| 3 | 50 to 80 | 15 to 20 | 260 | 1 | 0.39% |
+| 3 | 25 | none | 2,000 | 3 | 0.27% |
+| 4 | 20 | none | 1,000 | 2 | 0.11% |
+| 8 | 60 | 15 | 100 | 2 | 0.13% |
+| 15 | 40 | 15 | 100 | 1 | 0.13% |
+| 16 | 80 | 30 | 100 | 3 | 1.09% |
+| 2 | 80 | 15 | 500 | 14 | 0.37% |
+| 8 | 80 | 15 | 200 | 17 | 1.27% |
+
 For 300 years in steps of 10 cm, 20 sections take a second, and 100 take 40 seconds. The time grows
 with the square of the steps that are worth trying. If `cost_per_cm` is 0 they all are, so give such
 a section a real cap: the example then takes 90 seconds with caps of 9,999 cm and steps of 1 cm.
+Closed years make the search longer, and the free hand takes a second search. With past or decided
+raises on half of the sections, 20 took 11 seconds in place of 1, and 40 took 80 in place of 9.
 
 ## What's proved, and what's tested
 These are proved for every study that gets a report, with the limit's margin of a trillionth:

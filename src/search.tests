@@ -262,3 +262,12 @@ test "these small rings with decided raises get the cheapest schedule" {
     }
   }
 }
+
+test "the rings with decided raises on which the search is known to miss get no worse" {
+  set_time_limit(120s)
+  pair = with_decisions(random_gap_study(132, 2, 80, 8, 20), 132)
+  expect 0.0 <= percent_over_least(pair) <= 7.122
+
+  decided_early = with_decisions(random_gap_study(29, 2, 80, 8, 30), 29, years: 20)
+  expect 0.0 <= percent_over_least_in_parts(decided_early, 8) <= 1.093
+}
