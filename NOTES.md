@@ -1,7 +1,9 @@
 # Notes
 
 ## Open questions about the spec
-None.
+- Should `--every` leave out years that are over the limit? Its ticket says that the years in between
+  are left out, but the marked years would then disagree with the verdict, against rule 8. So those
+  years keep their rows, and a schedule that's over the limit for long has a long table.
 
 ## Rules that must always hold
 1. A schedule that's over my limit by more than a trillionth of it, in any year, is never called
@@ -14,9 +16,13 @@ None.
 5. The ring's risk in a year is that of its weakest section, and that's the section that is named.
 6. Every section that reaches its cap is named, and no other.
 7. The total is construction plus expected damage, discounted, and joint works pay for setup once.
-8. The verdict, the marked years and the exit code always agree.
+8. The verdict, the marked years and the exit code always agree. So a year that's over my limit has
+   its row in the yearly table, with any `--every`.
 9. Every decided raise is in the calendar exactly as I gave it, even if that breaks my limit, and no
    other raise comes before `first_open_year`.
+10. `--every` changes nothing outside the yearly table: the schedule, the costs and the exit code are
+    the same with any N.
+11. Every row that's shown says just what that year's row says in the full table.
 
 ## Other rules that a user would notice
 - A raise protects from the start of its year, and can come in the first year. A section is raised
