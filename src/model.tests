@@ -25,6 +25,25 @@ pub fn model_weakest(study: Study, schedule: [List<Size>], year: Int) -> (Int, F
 
 pub fn model_exceeds(probability: F64, limit: F64) -> Bool { probability / limit - 1.0 > 1e-12 }
 
+// Returns the calendar years that the yearly table has rows for, with `--every interval`.
+pub fn model_shown_years(study: Study, schedule: [List<Size>], interval: Int) -> List<Int> {
+  (first, last) = (Int(study.first_year), Int(study.last_year))
+  var years = Set.of([first, last])
+  for multiple in 0..=last / interval { years.add(multiple * interval) }
+  for track in schedule {
+    for year, steps in track {
+      if steps > 0 and track.find(steps) == year { years.extend([first + year - 1, first + year]) }
+    }
+  }
+
+  for year in first..=last {
+    (_, probability) = model_weakest(study, schedule, year - first)
+    if model_exceeds(probability, study.max_flood_probability) { years.add(year) }
+  }
+
+  years.keys().filter(year => first <= year <= last).sorted()
+}
+
 // Returns the most steps that a section can have in a year: all that later decided raises leave, if
 // it has had any chance of a new raise, and otherwise just what was decided.
 pub fn model_most_steps(study: Study, section: Section, year: Int) -> Int {

@@ -12,20 +12,23 @@ import ./risk {
   YearRisk, is_acceptable, is_over, keeps_limit, periods, probability_at_cap, total_expected_damage,
   yearly_risks,
 }
-import ./schedule { Schedule, is_buildable }
+import ./schedule { Schedule, is_buildable, is_raised_in }
 import ./study { Section, Study }
 
 const longest_odds = 1_000_000_000_000
 
-pub fn report(study: Study, schedule: Schedule) -> Text {
+// The calendar years that are multiples of this are the yearly table's round years.
+pub type Interval = Int where 1 <= it <= 9999
+
+pub fn report(study: Study, schedule: Schedule, interval: Interval = 1) -> Text {
   proved require has_no_conflict(study), is_buildable(study, schedule)
   claim result.starts_with("Acceptable") == keeps_limit(study, schedule)
 
   verdict = if is_acceptable(study, schedule) { "Acceptable" } else { "NOT ACCEPTABLE" }
-  "{verdict}: {findings(study, schedule)}"
+  "{verdict}: {findings(study, schedule, interval)}"
 }
 
-fn findings(study: Study, schedule: Schedule) -> Text {
+fn findings(study: Study, schedule: Schedule, interval: Interval) -> Text {
   proved require has_no_conflict(study), is_buildable(study, schedule)
 
   risks = yearly_risks(study, schedule)
@@ -36,7 +39,7 @@ fn findings(study: Study, schedule: Schedule) -> Text {
     calendar_part(study, works),
     cap_part(study, schedule),
     weakest_part(study, risks),
-    risk_part(study, risks),
+    risk_part(study, risks, shown_years(study, schedule, risks, interval)),
   ].join("\n")
 }
 
@@ -175,9 +178,35 @@ fn weakest_part(study: Study, risks: [YearRisk]) -> Text {
   "Weakest section\n" + unicode.format_table(rows, [:left, :left, :right])
 }
 
-fn risk_part(study: Study, risks: [YearRisk]) -> Text {
-  var rows: List<List<Text>> = [["Year", "Flood probability", "Expected damage", "Weakest"]]
+// Lists the years that have a row in the yearly table. One that's over the limit always has, or the
+// marks would disagree with the verdict.
+fn shown_years(
+  study: Study,
+  schedule: Schedule,
+  risks: [YearRisk],
+  interval: Interval,
+) -> List<Size> {
+  var shown = List<Size>()
   for year, risk in risks {
+    if is_landmark(study, schedule, year, interval) or risk.breaks_limit(study) { shown.push(year) }
+  }
+
+  shown
+}
+
+// Says whether a year is the study's first or last, a round one, or that of a work or the one
+// before.
+fn is_landmark(study: Study, schedule: Schedule, year: Size, interval: Interval) -> Bool {
+  year == 0
+    or year == study.year_count() - 1
+    or (study.first_year + year) % interval == 0
+    or schedule.any(track => is_raised_in(track, year) or is_raised_in(track, year + 1))
+}
+
+fn risk_part(study: Study, risks: [YearRisk], years: [Size]) -> Text {
+  var rows: List<List<Text>> = [["Year", "Flood probability", "Expected damage", "Weakest"]]
+  for year in years {
+    risk = risks[year]
     var row: List<Text> = [
       "{study.first_year + year}",
       odds(risk.probability),

@@ -1,7 +1,8 @@
 import random
 import ./curve { Point }
 import ./model {
-  model_cost, model_exceeds, model_most_steps, model_probability, model_raise, model_weakest,
+  model_cost, model_exceeds, model_most_steps, model_probability, model_raise, model_shown_years,
+  model_weakest,
 }
 import ./samples {
   random_schedule, random_study, sample_section, sample_study, section_of_strength, with_decisions,
@@ -496,5 +497,87 @@ test "a section can be held back in one year, and capped too low for a later one
     "Even at its cap, North is over the limit in 2035.",
     "Even at 500 cm, the most it can be by then, North is over the limit in 2031.",
     "",
+  ]
+}
+
+fn printed_years(text: Str) -> List<Int> {
+  rows_under(text, "Yearly risk")[1..].map(row => row[0].to_int() else panic("a year"))
+}
+
+test "a shorter table has the model's years with their full rows, and nothing else changes" (
+  seed: u32,
+) {
+  (ring, schedule) = random_plan(seed)
+  first_year = each(0, 2033, 9988)
+  study = Study { ..ring, first_year, last_year: first_year + 11 }
+  full = report(study, schedule)
+  full_rows = rows_under(full, "Yearly risk")
+  for interval in [1, 2, 5, 10, 2040, 9999] {
+    short = report(study, schedule, interval)
+    rows =
+      model_shown_years(study, schedule, interval).map(year => full_rows[1 + year - first_year])
+    expect rows_under(short, "Yearly risk") == [full_rows[0]] + rows
+    expect short.cut_text("Yearly risk\n").0 == full.cut_text("Yearly risk\n").0
+    expect short.count("OVER LIMIT") == full.count("OVER LIMIT")
+  }
+}
+
+test "the random plans have years to leave out, and years that only the limit keeps in" {
+  var left_out = 0, kept_in = 0
+  for seed in 0..40 {
+    (study, schedule) = random_plan(u32(seed))
+    unlimited = Study { ..study, max_flood_probability: 1.0 }
+    count = model_shown_years(study, schedule, 9999).size
+    if count < 12 { left_out += 1 }
+    if count > model_shown_years(unlimited, schedule, 9999).size { kept_in += 1 }
+  }
+
+  expect left_out >= 20 and kept_in >= 3
+}
+
+test "a shorter table still marks every year that the verdict counts" {
+  study = Study {
+    ..sample_study(),
+    last_year: 2040,
+    sea_rise_cm_per_year: 10.0,
+    max_flood_probability: 0.003,
+    sections: [sample_section("North")],
+  }
+
+  text = report(study, [[0, 0, 0, 0, 0, 0, 0, 2, 2, 2, 2]], 10)
+  expect text.lines()[0].ends_with("in 4 years, first in 2033.")
+  expect printed_years(text) == [2030, 2033, 2034, 2035, 2036, 2037, 2040]
+  expect text.count("OVER LIMIT") == 4
+}
+
+test "a study of one year has one row, though it's the first, the last, round and has a work" {
+  study = Study { ..sample_study(), last_year: 2030 }
+  expect printed_years(report(study, [[1], [1]], each(1, 10, 9999))) == [2030]
+}
+
+// North is weakest in the first year and the last, whose mark shows how wide the names' column is.
+test "a row that's left out doesn't widen a column" {
+  between = Section {
+    ..sample_section("A very long name"),
+    failure_curve: [
+      Point { height_cm: 450, probability: 0.005 },
+      Point { height_cm: 490, probability: 0.005 },
+      Point { height_cm: 500, probability: 0.0005 },
+    ],
+  }
+
+  study = Study {
+    ..sample_study(),
+    sea_rise_cm_per_year: 10.0,
+    max_flood_probability: 0.008,
+    sections: [sample_section("North"), between],
+  }
+
+  schedule: Schedule = List.filled(2, List.filled(6, 0))
+  expect report(study, schedule).ends_with("North             OVER LIMIT\n")
+  expect lines_under(report(study, schedule, 10), "Yearly risk") == [
+    "Year  Flood probability  Expected damage  Weakest",
+    "2030         1 in 1,000             1.00  North",
+    "2035           1 in 100            10.00  North    OVER LIMIT",
   ]
 }
