@@ -45,6 +45,7 @@
   has no say in the verdict.
 - A section that starts at its cap is named as capped from the first year.
 - Only the report's cost summary is discounted. The calendar and the yearly damage aren't.
+- `--every` is refused if it's given twice.
 - Sea rise, growth and the discount rate may be negative. Years run from 0 to 9999.
 - A study is refused for an unknown field, for a curve on which a higher dike is likelier to fail,
   or for amounts that could overflow. It's also refused for a name that shows nothing, or for two

@@ -51,6 +51,35 @@ Give `-` to read the study from standard input. The exit code is 0 for an accept
 one that breaks the limit, 2 for a study or a command line that can't be used, and 3 for lost output.
 A pipe that its reader closes, as `head` does, gives 141.
 
+## A shorter yearly table
+`--every N`, before or after the study, cuts the "Yearly risk" table down to:
+- the study's first year and its last
+- each calendar year that's a multiple of N, so from 2033, `--every 10` gives 2040 and not 2043
+- each year in which a section is raised, whether the raise is decided or new, and the year before
+- each year that's over the limit, so that the OVER LIMIT marks still agree with the verdict.
+
+This takes the example's report from 159 lines to 48:
+
+    tmp/dike --every 25 examples/polder.json
+
+    ...
+    Yearly risk
+    Year  Flood probability  Expected damage  Weakest
+    2030         1 in 7,187             1.67  Sea wall
+    2050         1 in 3,971             4.32  Old harbor
+    2061         1 in 2,833             7.36  Old harbor
+    2062        1 in 22,383             0.95  Sea wall
+    2075        1 in 17,153             1.56  Sea wall
+    2100         1 in 8,556             4.89  Old harbor
+    2109         1 in 6,490             7.57  Old harbor
+    2110        1 in 30,116             1.66  Sea wall
+    2125        1 in 22,155             2.95  Sea wall
+    2150        1 in 12,559             8.13  Old harbor
+
+Every year is still planned and costed, and the rest of the report and the exit code don't change.
+So a period's highest risk may be from a year that has no row. N is a whole number from 1 to 9999,
+and any other value, or none, is refused with exit code 2. The default is 1, which shows every year.
+
 ## The study
 A study is a JSON file like [examples/polder.json](examples/polder.json). Heights are whole
 centimeters. Money is in any one unit, such as millions of euros, at constant prices.
