@@ -9,10 +9,10 @@ import ./curve { Probability }
 import ./free_hand { free_hand_outcome }
 import ./reach { tallest_track }
 import ./risk {
-  YearRisk, is_acceptable, is_over, keeps_limit, periods, probability_at_cap, total_expected_damage,
-  yearly_risks,
+  YearRisk, is_acceptable, is_over, is_within, keeps_limit, periods, probability_at_cap,
+  total_expected_damage, yearly_risks,
 }
-import ./schedule { Schedule, is_buildable, is_raised_in }
+import ./schedule { Schedule, is_buildable, is_raised_in, rises_in }
 import ./study { Section, Study }
 
 const longest_odds = 1_000_000_000_000
@@ -178,6 +178,19 @@ fn weakest_part(study: Study, risks: [YearRisk]) -> Text {
   "Weakest section\n" + unicode.format_table(rows, [:left, :left, :right])
 }
 
+spec fn is_asked_for(
+  study: Study,
+  schedule: Schedule,
+  calendar_year: Int,
+  interval: Interval,
+) -> Bool {
+  year = calendar_year - study.first_year
+  calendar_year == study.first_year
+    or calendar_year == study.last_year
+    or calendar_year % interval == 0
+    or any track in schedule { rises_in(track, year) or rises_in(track, year + 1) }
+}
+
 // Lists the years that have a row in the yearly table. One that's over the limit always has, or the
 // marks would disagree with the verdict.
 fn shown_years(
@@ -186,6 +199,24 @@ fn shown_years(
   risks: [YearRisk],
   interval: Interval,
 ) -> List<Size> {
+  proved require is_buildable(study, schedule), risks.size == study.year_count()
+
+  // No year that's over the limit is hidden.
+  claim every year, risk in risks {
+    if not is_within(risk.probability, study.max_flood_probability) { result.has(year) }
+  }
+
+  // Of the other years, just those that the analyst asked for are shown.
+  claim every year, risk in risks {
+    if is_within(risk.probability, study.max_flood_probability) {
+      result.has(year) == is_asked_for(study, schedule, study.first_year + year, interval)
+    }
+  }
+
+  // They're the study's years, in order, and none is there twice.
+  claim every year in result { year < study.year_count() }
+  claim every place in 1..result.size { result[place - 1] < result[place] }
+
   var shown = List<Size>()
   for year, risk in risks {
     if is_landmark(study, schedule, year, interval) or risk.breaks_limit(study) { shown.push(year) }
