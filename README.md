@@ -234,6 +234,7 @@ These are proved for every study that gets a report, with the limit's margin of 
   year is the first in which that's so, and its height is the one that it ends with.
 - The years chosen for the yearly table are just those that are listed for `--every`, once each and
   in order. No year that's over the limit is left out. All of the above holds with any N.
+- The report is the same with any N, down to the end of the "Weakest section" table.
 
 The proofs stop at the values that the report is written from, apart from its first word. They don't
 show that the program finishes, or that it never panics. These are only tested, mostly against a
@@ -247,8 +248,8 @@ separate, plain model:
 - **The costs and the printing.** Each part of the report is compared with the model on generated
   schedules, which have ties, many periods, capped sections and joint works. So are the `decided`
   marks, the "most it can be" lines and the free hand's total, on generated studies.
-- **That `--every` only takes rows out.** On generated schedules, each row that's shown is compared
-  with the full table's, and so is all the text above the table.
+- **The rows that `--every` prints.** On generated schedules, their years are compared with the
+  model's, and each row with that year's row in the full table.
 - **How cheap the schedule is.** The tests try every schedule of small rings, and use an exact solver
   for up to 120 years, gaps of up to 30, and rings cut into up to 32 parts. For one section, the gaps
   go past 60 years.

@@ -24,23 +24,27 @@ pub fn report(study: Study, schedule: Schedule, interval: Interval = 1) -> Text 
   proved require has_no_conflict(study), is_buildable(study, schedule)
   claim result.starts_with("Acceptable") == keeps_limit(study, schedule)
 
-  verdict = if is_acceptable(study, schedule) { "Acceptable" } else { "NOT ACCEPTABLE" }
-  "{verdict}: {findings(study, schedule, interval)}"
-}
-
-fn findings(study: Study, schedule: Schedule, interval: Interval) -> Text {
-  proved require has_no_conflict(study), is_buildable(study, schedule)
+  // All that's above the yearly table is the same for any interval.
+  claim result.starts_with(findings(study, schedule, yearly_risks(study, schedule)))
 
   risks = yearly_risks(study, schedule)
+  years = shown_years(study, schedule, risks, interval)
+  "{findings(study, schedule, risks)}\n{risk_part(study, risks, years)}"
+}
+
+fn findings(study: Study, schedule: Schedule, risks: [YearRisk]) -> Text {
+  proved require has_no_conflict(study), is_buildable(study, schedule)
+
+  verdict = if is_acceptable(study, schedule) { "Acceptable" } else { "NOT ACCEPTABLE" }
   works = raises(study, schedule)
-  [
+  parts = [
     limit_part(study, risks),
     cost_part(study, works, risks) + free_hand_line(study, schedule),
     calendar_part(study, works),
     cap_part(study, schedule),
     weakest_part(study, risks),
-    risk_part(study, risks, shown_years(study, schedule, risks, interval)),
-  ].join("\n")
+  ]
+  "{verdict}: {parts.join("\n")}"
 }
 
 fn limit_part(study: Study, risks: [YearRisk]) -> Text {
