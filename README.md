@@ -236,9 +236,9 @@ These are proved for every study that gets a report, with the limit's margin of 
   in order. No year that's over the limit is left out. All of the above holds with any N.
 - The report is the same with any N, down to the end of the "Weakest section" table.
 
-The proofs stop at the values that the report is written from, apart from its first word. They don't
-show that the program finishes, or that it never panics. These are only tested, mostly against a
-separate, plain model:
+Apart from that and the report's first word, the proofs stop at the values that it's written from.
+They don't show that the program finishes, or that it never panics. These are only tested, mostly
+against a separate, plain model:
 - **The failure probability** between and beyond a curve's points. That a higher dike is never
   likelier to fail there is tried on generated curves, from flat to sheer.
 - **That rounding stays within the margin.** The proofs take each probability as it's computed.
