@@ -206,25 +206,30 @@ Closed years make the search longer, and the free hand takes a second search. Wi
 raises on half of the sections, 20 took 11 seconds in place of 1, and 40 took 80 in place of 9.
 
 ## What's proved, and what's tested
-These are proved for every study that gets a report, with the limit's margin of a trillionth:
-- The report begins with "Acceptable" exactly when every section is within the limit in every year.
-  Apart from `--help`, exit codes 0 and 1 come only after the report of the given study is printed
-  in full. Then 0 means that the limit is kept, and 1 that it's broken.
-- Building as high and as soon as the rules allow gives the *tallest schedule*. No schedule that
-  keeps the rules has any section higher than that one does, in any year.
-- If the tallest schedule would keep the limit, the one given keeps it too. It also does if any other
-  schedule would, provided that no section is safer below its tallest height than at it. That
-  proviso is only tested.
-- In each year the ring is within the limit, unless a section is over it even at the most that it
-  can be by then. The ring is then within the same margin of the weakest such section at that height.
+The proofs start from the study as the program has read it, and take each probability as it's
+computed. They end at the values that the report is written from, unless a rule below speaks of the
+report's text. They don't show that the program finishes, or that it never panics. "Within the limit"
+always allows the margin of a trillionth.
+
+These are proved, with any `--every`:
+- The report's text begins with "Acceptable" exactly when every section is within the limit in every
+  year.
+- Once the program starts to read a study, it exits with 0 or 1 only after printing the whole report.
+  Then 0 means that the limit is kept, and 1 that it's broken.
+- If building as high and as soon as the rules allow would keep the limit, your schedule keeps it
+  too. No schedule can have a section higher than that in any year. So if any schedule can keep the
+  limit, yours does, provided that a higher dike is never likelier to fail, which is only tested.
+- The ring is over the limit only in years when some section is over it even at the most that it can
+  be by then. In those years it's as safe, to the same margin, as with every section at its most.
 - Take a section's height in a year, less the sea's rise so far. The section is never counted as
   safer than a point of its curve above that height, or likelier to fail than one below it.
 - The calendar has every raise of the schedule once, in order of year. Heights never fall or pass
-  their caps, and raises are whole steps, at least the minimum number of years apart. That includes
-  decided raises, and the gap after `last_raised_year`.
+  their caps. A section's raises are whole steps, at least the minimum number of years apart. That
+  includes decided raises, and the gap after `last_raised_year`.
 - Every decided raise is in the calendar, in its year and size, and no other raise comes before
   `first_open_year`.
-- The check of past and decided raises objects to exactly the four things that are listed above.
+- The check of past and decided raises objects to exactly the four things that are listed under
+  "Works that are already decided".
 - All of a year's raises are grouped into one work, which holds no other year's. That a work is
   charged one setup is only tested.
 - Each year's risk is the highest of any section. The one named weakest is the first in the study
@@ -232,13 +237,12 @@ These are proved for every study that gets a report, with the limit's margin of 
   ends only when that changes or the study ends.
 - A section is listed as capped, once, exactly when one more step would take it over its cap. Its
   year is the first in which that's so, and its height is the one that it ends with.
-- The years chosen for the yearly table are just those that are listed for `--every`, once each and
-  in order. No year that's over the limit is left out. All of the above holds with any N.
-- The report is the same with any N, down to the end of the "Weakest section" table.
+- The years chosen for the yearly table are just those listed under "A shorter yearly table", once
+  each and in order. No year that's over the limit is left out.
+- The report's text above the yearly table is the same with any N.
 
-Apart from that and the report's first word, the proofs stop at the values that it's written from.
-They don't show that the program finishes, or that it never panics. These are only tested, mostly
-against a separate, plain model:
+These are only tested, mostly against a separate, plain model:
+- **Reading the command line and the study,** so that the program works with the values that you gave.
 - **The failure probability** between and beyond a curve's points. That a higher dike is never
   likelier to fail there is tried on generated curves, from flat to sheer.
 - **That rounding stays within the margin.** The proofs take each probability as it's computed.
@@ -253,9 +257,10 @@ against a separate, plain model:
 - **How cheap the schedule is.** The tests try every schedule of small rings, and use an exact solver
   for up to 120 years, gaps of up to 30, and rings cut into up to 32 parts. For one section, the gaps
   go past 60 years.
-- **Exit codes 2 and 3,** and their messages.
+- **Exit codes 2 and 3,** and their messages. That a refused command line never exits with 0 or 1 is
+  part of this.
 
-Two things are checked at run time. The study's own rules, such as its ranges, are checked as it's
-read. The search starts from a schedule that's proved to keep the building rules, and the limit where
-it can be kept. Each one that it moves to goes through a proved check of both. Only a bug could
-fail that check, and the program would then panic, with no report.
+Two things are checked on every run. One is the study's own rules, such as its ranges. The other is
+each schedule that the search moves to. Only its first schedule is proved outright to keep the
+building rules, and the limit where it can be kept. For later ones, the rules above hold because a
+proved check comes first. Only a bug could fail it, and the program would then panic, with no report.
