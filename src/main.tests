@@ -984,3 +984,75 @@ test "a bad or missing N is refused by the option's name, with exit code 2" with
     expect not run_command("").stderr.contains("--every")
   })
 }
+
+// The curve is flat from 500 to 520 cm, and the sea rises 2 cm a year.
+fn meadow(height_cm: Int, last_year: Int) -> study.Study {
+  section = study.Section {
+    name: "Meadow",
+    height_cm,
+    max_height_cm: 800,
+    failure_curve: [
+      Point { height_cm: 500, probability: 0.001 },
+      Point { height_cm: 520, probability: 0.001 },
+      Point { height_cm: 600, probability: 0.0001 },
+    ],
+    cost_per_cm: 1.0,
+  }
+
+  study.Study { ..polder([section]), last_year, sea_rise_cm_per_year: 2.0, flood_damage: 100.0 }
+}
+
+// Has the years, the rates and the rules of examples/polder.json.
+fn polder(take sections: List<study.Section>) -> study.Study {
+  study.Study {
+    first_year: 2030,
+    last_year: 2150,
+    sea_rise_cm_per_year: 0.8,
+    economic_growth_percent: 1.8,
+    discount_rate_percent: 4.0,
+    flood_damage: 12000.0,
+    max_flood_probability: 0.001,
+    step_cm: 10,
+    min_years_between_raises: 15,
+    setup_cost: 25.0,
+    sections,
+  }
+}
+
+test "a study is refused if the sea takes a section below a curve that starts flat" with scenarios {
+  with_tool(() => {
+    expect run_command("-", input: json.encode(meadow(500, 2150))) == CommandResult {
+      exit_code: 2,
+      stderr: "dike: Meadow: the failure curve starts flat at 500 cm, and the present height less "
+        + "the sea's rise is below that in 2031: add a lower point to the curve\n",
+    }
+  })
+}
+
+test "a section may end exactly at the first point of a curve that starts flat" with scenarios {
+  expect_printed("--every 5 study.json", meadow(520, 2040), """
+    Acceptable: the flood probability is within the limit of 1 in 1,000 in every year.
+
+    Cost, discounted to 2030
+    Construction           0.00
+    Expected flood damage  0.99
+    Total                  0.99
+
+    Construction calendar
+    No section is raised.
+
+    Sections that reach their height cap
+    None.
+
+    Weakest section
+    Period     Section  Highest risk
+    2030-2040  Meadow     1 in 1,000
+
+    Yearly risk
+    Year  Flood probability  Expected damage  Weakest
+    2030         1 in 1,000             0.10  Meadow
+    2035         1 in 1,000             0.11  Meadow
+    2040         1 in 1,000             0.12  Meadow
+
+    """)
+}
