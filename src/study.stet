@@ -57,8 +57,22 @@ pub type BadStudy =
   | bad_raises(section: Text, reason: Text)
   | amounts_too_large
 
+// The section is below a curve that starts flat, where no sea could make it any weaker, and yet it
+// isn't sure to fail. The thousandth of a centimeter is for rounding.
+spec fn is_below_flat_start(study: Study, section: Section, year: Int) -> Bool {
+  first = section.failure_curve[0]
+  first.probability < 1.0
+    and first.probability == section.failure_curve[1].probability
+    and study.sea_rise_cm_per_year * F64(year) > F64(section.height_cm - first.height_cm) + 0.001
+}
+
 pub fn read(source: [u8]) -> Study {
   claim if succeeds { has_no_conflict(result) }
+  claim if succeeds {
+    every section in result.sections {
+      every year in 0..result.year_count() { not is_below_flat_start(result, section, year) }
+    }
+  }
 
   study = json.decode_strict<Study>(source, accepts_non_finite: false) catch e {
     if owner_of_raises(source, e.path) is some(name) { fail BadStudy.bad_raises(name, "{e}") }

@@ -1,10 +1,16 @@
+import random
+import ./curve { Point }
 import ./samples { is_about, sample_section, sample_study }
 
 // Returns why the sample study is refused, once a piece of its JSON has been replaced.
 fn refusal(piece: Str, replacement: Str) -> Text {
   source = json.encode(sample_study())
   expect source.contains(piece)
-  _ = read(source.replace(piece, replacement)) catch problem {
+  refusal_of(source.replace(piece, replacement))
+}
+
+fn refusal_of(source: Str) -> Text {
+  _ = read(source) catch problem {
     return match problem {
       :malformed(e) => "{e}"
       :bad_raises(section, reason) => "{section}: {reason}"
@@ -125,4 +131,56 @@ test "the first open year runs from 0 to 9999" {
   expect refusal(`open_year":0`, `open_year":9999`) == "accepted"
   expect refusal(`open_year":0`, `open_year":` + each("-1", "10000"))
     == `"first_open_year": must be 0 to 9999`
+}
+
+// Makes a section whose curve starts flat, at certain failure or with a slope, `room_cm` below it.
+fn section_over_curve(edit rng: random.Rng, name: Str, room_cm: Int) -> Section {
+  foot = [0, -300, 500, 1_000_000_000][rng.below(4)]
+  (first, second) = [(0.001, 0.001), (0.999, 0.999), (1.0, 1.0), (0.001, 0.000999)][rng.below(4)]
+  Section {
+    ..sample_section(name),
+    height_cm: foot + room_cm,
+    max_height_cm: foot + room_cm + 200,
+    failure_curve: [
+      Point { height_cm: foot, probability: first },
+      Point { height_cm: foot + 20, probability: second },
+      Point { height_cm: foot + 100, probability: 0.0001 },
+    ],
+  }
+}
+
+// The sea is in hundredths of a centimeter, so nothing that's expected is rounded. It often ends
+// exactly at a first point, where floats would make 50 years of 1.1 cm more than 55.
+test "a study is refused just if a section gets below its curve without getting weaker" (
+  seed: u32,
+) {
+  var rng = random.new(seed)
+  for _ in 0..20 {
+    (sea, last) = (rng.below(300) - 50, [0, 1, 50, 100, 300, rng.below(300)][rng.below(6)])
+    sections = ["North", "South"].map(name => {
+      section_over_curve(edit rng, name, [0, sea * last / 100][rng.below(2)] + rng.below(4) - 1)
+    })
+
+    study = Study {
+      ..sample_study(),
+      last_year: 2030 + last,
+      sea_rise_cm_per_year: F64.from_decimal(sea, -2),
+      sections,
+    }
+
+    unweakened = sections.first_where(section => {
+      first = section.failure_curve[0]
+      lowest = min(100 * section.height_cm, 100 * section.height_cm - sea * last)
+      lowest < 100 * first.height_cm
+        and study.failure_probability(section, first.height_cm - 1, 0) == first.probability
+        and first.probability < 1.0
+    })
+
+    answer = refusal_of(json.encode(study))
+    if unweakened is some(section) {
+      expect answer.starts_with("{section.name}: ") and answer.contains("lower point")
+    } else {
+      expect answer == "accepted"
+    }
+  }
 }
