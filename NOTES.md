@@ -23,6 +23,8 @@
 10. `--every` changes nothing outside the yearly table: the schedule, the costs and the exit code are
     the same with any N.
 11. Every row that's shown says just what that year's row says in the full table.
+12. No report rests on a flat first stretch, under a probability of 1, continued below its curve's
+    first point.
 
 ## Other rules that a user would notice
 - A raise protects from the start of its year, and can come in the first year. A section is raised

@@ -102,12 +102,20 @@ centimeters. Money is in any one unit, such as millions of euros, at constant pr
 |-|-|
 | `name` | What the report calls it. |
 | `height_cm`, `max_height_cm` | Its present height, and its cap. |
-| `failure_curve` | Two or more points, each a `height_cm` and its yearly failure `probability` at the first year's sea level. The curve is exponential between points, and goes on past both ends. |
+| `failure_curve` | Two or more points, each a `height_cm` and its yearly failure `probability` at the first year's sea level. The curve is exponential between points, and goes on past both ends, but see below if it starts flat. |
 | `cost_per_cm` | The cost of each centimeter of a raise. |
 | `fixed_cost` | The section's own cost for each raise. The default is 0. |
 | `cost_growth_percent_per_cm` | How much dearer a whole raise gets for each centimeter that it ends above the present height. It compounds, and the default is 0. |
 | `decided_raises` | Optional. Raises that are built as given, each a `year` and its `raise_cm`, in any order. |
 | `last_raised_year` | Optional. The year of its last raise before the study, which `height_cm` already includes. It costs nothing, and counts toward the minimum gap. |
+
+**A curve that starts flat** can't say what happens below its first point. So a study is refused, with
+the section's name, if a section's first two points have the same probability, under 1, and its present
+height less the sea's rise is below the first point in any year. Exactly at that point is fine, and
+raises don't count, even decided ones. To mend it, add a lower point.
+
+**A start that's only nearly flat is still continued as given,** with no warning. The sea then hardly
+weakens the section, and the risk may look far too low. So give points as low as the sea will take it.
 
 ## Works that are already decided
 [examples/decided.json](examples/decided.json) is the same polder with three more lines. The study
@@ -223,6 +231,9 @@ These are proved, with any `--every`:
   be by then. In those years it's as safe, to the same margin, as with every section at its most.
 - Take a section's height in a year, less the sea's rise so far. The section is never counted as
   safer than a point of its curve above that height, or likelier to fail than one below it.
+- No study gets a report if a section's present height, less the sea's rise, falls more than a
+  thousandth of a centimeter below a curve that starts flat, under a probability of 1. That the line
+  is drawn exactly at the first point, and that no other curve is refused for it, is only tested.
 - The calendar has every raise of the schedule once, in order of year. Heights never fall or pass
   their caps. A section's raises are whole steps, at least the minimum number of years apart. That
   includes decided raises, and the gap after `last_raised_year`.

@@ -79,6 +79,11 @@ fn main() -> u8 {
       :bad_raises(section, reason) => stop(:bad_input, "{section}: {reason}")
       :amounts_too_large =>
         stop(:bad_input, "the amounts grow too large: check the rates, the years and the caps")
+      :flat_start(section, first_cm, year) => stop(
+        :bad_input,
+        "{section}: the failure curve starts flat at {first_cm} cm, and the present height less "
+          + "the sea's rise is below that in {year}: add a lower point to the curve",
+      )
     }
   }
 

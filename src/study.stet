@@ -56,6 +56,7 @@ pub type BadStudy =
   | malformed(json.Error)
   | bad_raises(section: Text, reason: Text)
   | amounts_too_large
+  | flat_start(section: Text, first_cm: Int, year: Int)
 
 // The section is below a curve that starts flat, where no sea could make it any weaker, and yet it
 // isn't sure to fail. The thousandth of a centimeter is for rounding.
@@ -86,7 +87,40 @@ pub fn read(source: [u8]) -> Study {
   }
 
   if not study.cost_ceiling().is_finite() { fail BadStudy.amounts_too_large }
+  for section in study.sections {
+    if year_below_flat_start(study, section) is some(year) {
+      first_cm = section.failure_curve[0].height_cm
+      fail BadStudy.flat_start(section.name, first_cm, study.first_year + year)
+    }
+  }
+
   study
+}
+
+// Returns the first year in which a section's present height, less the sea's rise, is below a curve
+// that starts flat.
+fn year_below_flat_start(study: Study, section: Section) -> Size? {
+  claim if result is none {
+    every year in 0..study.year_count() { not is_below_flat_start(study, section, year) }
+  }
+
+  (first, second) = (section.failure_curve[0], section.failure_curve[1])
+  if first.probability != second.probability or first.probability == 1.0 { return none }
+  for year in 0..study.year_count() {
+    if rises_past(study.sea_rise_cm_per_year, year, section.height_cm - first.height_cm) {
+      return year
+    }
+  }
+
+  none
+}
+
+// A quotient rounds just as the given rate did. As a product, 50 years of 1.1 cm would pass 55.
+fn rises_past(cm_per_year: F64, years: CalendarYear, room_cm: Int) -> Bool {
+  require room_cm.abs() <= 1 << 32
+  claim if cm_per_year * F64(years) > F64(room_cm) + 0.001 { result }
+
+  room_cm < 0 or (years > 0 and cm_per_year > F64(room_cm) / F64(years))
 }
 
 // Returns a section's name, if `path` leads into its past or decided raises. A raise of 12.5 cm

@@ -15,6 +15,7 @@ fn refusal_of(source: Str) -> Text {
       :malformed(e) => "{e}"
       :bad_raises(section, reason) => "{section}: {reason}"
       :amounts_too_large => "too large"
+      :flat_start(section, _, _) => "{section}: needs a lower point"
     }
   }
 
