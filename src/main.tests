@@ -2,7 +2,7 @@
 import json
 import server/scenarios { CommandResult, run_command, start_command }
 import ./curve { Point }
-import ./samples { decided_section, sample_section, sample_study }
+import ./samples { curve_of, decided_section, sample_section, sample_study }
 
 // The sea rises so fast that both sections need one step in the fourth year.
 fn rising_sea() -> study.Study {
@@ -253,6 +253,7 @@ test "a section that's exactly as safe as the capped one isn't raised" with scen
   expect_report(ring, 1, """
     NOT ACCEPTABLE: the flood probability is over the limit of 1 in 1,000,000 in 2 years, first in 2030.
     Even at its cap, Quay is over the limit in 2030.
+    This calendar leaves North over the limit, first in 2030.
 
     Cost, discounted to 2030
     Construction           0.00
@@ -1053,6 +1054,138 @@ test "a section may end exactly at the first point of a curve that starts flat" 
     2030         1 in 1,000             0.10  Meadow
     2035         1 in 1,000             0.11  Meadow
     2040         1 in 1,000             0.12  Meadow
+
+    """)
+}
+
+// These are the sections of examples/polder.json, with other caps.
+fn polder_sections(wall_cap_cm: Int, bend_cap_cm: Int, harbor_cap_cm: Int) -> List<study.Section> {
+  wall = study.Section {
+    name: "Sea wall",
+    height_cm: 720,
+    max_height_cm: wall_cap_cm,
+    failure_curve: curve_of([(700, 0.0005), (790, 0.00005)]),
+    cost_per_cm: 0.6,
+    fixed_cost: 12.0,
+    cost_growth_percent_per_cm: 0.2,
+  }
+
+  bend = study.Section {
+    name: "River bend",
+    height_cm: 540,
+    max_height_cm: bend_cap_cm,
+    failure_curve: curve_of([(500, 0.003), (560, 0.0003), (700, 0.000004)]),
+    cost_per_cm: 0.35,
+    fixed_cost: 6.0,
+    cost_growth_percent_per_cm: 0.15,
+  }
+
+  harbor = study.Section {
+    name: "Old harbor",
+    height_cm: 610,
+    max_height_cm: harbor_cap_cm,
+    failure_curve: curve_of([(600, 0.0002), (660, 0.00002)]),
+    cost_per_cm: 0.5,
+    fixed_cost: 20.0,
+  }
+
+  [wall, bend, harbor]
+}
+
+test "the verdict names the sections that the calendar leaves over the limit" with scenarios {
+  with_tool(() => {
+    outcome =
+      run_command("--every 25 -", input: json.encode(polder(polder_sections(1000, 800, 610))))
+    expect outcome.exit_code == 1 and outcome.stdout.count("OVER LIMIT") == 56
+    expect outcome.stdout.starts_with("""
+      NOT ACCEPTABLE: the flood probability is over the limit of 1 in 1,000 in 56 years, first in 2095.
+      Even at its cap, Old harbor is over the limit in 2095.
+      This calendar leaves Sea wall over the limit, first in 2127.
+      This calendar leaves River bend over the limit, first in 2107.
+
+      Cost, discounted to 2030
+      Construction            82.18
+      Expected flood damage  364.78
+      Total                  446.96
+      Joint works save 25.00 in setup.
+
+      Construction calendar
+      Year  Work          Raise cm   Height cm   Cost  Year's cost
+      2030  Joint setup                         25.00        82.18
+              Sea wall         +30  720 -> 750  31.85
+              River bend       +50  540 -> 590  25.33
+
+      Sections that reach their height cap
+      Section     From  Height cm  Cap cm
+      Old harbor  2030        610     610
+
+      Weakest section
+      Period     Section     Highest risk
+      2030-2032  Sea wall      1 in 6,899
+      2033-2150  Old harbor      1 in 184
+
+      Yearly risk
+      Year  Flood probability  Expected damage  Weakest
+      2030         1 in 7,187             1.67  Sea wall
+      2050         1 in 3,971             4.32  Old harbor
+      2075         1 in 1,843            14.53  Old harbor
+      2095           1 in 997            38.35  Old harbor  OVER LIMIT
+
+      """)
+  })
+}
+
+test "a section is named again if the calendar leaves it over sooner than its cap would"
+    with scenarios {
+  quay = study.Section {
+    ..sample_section("Quay"),
+    height_cm: 403,
+    max_height_cm: 403,
+    failure_curve: curve_of([(400, 0.001), (450, 0.0001)]),
+  }
+
+  sections = [
+    study.Section { ..sample_section("North"), height_cm: 512, max_height_cm: 522 },
+    quay,
+    study.Section {
+      ..sample_section("South"),
+      height_cm: 640,
+      max_height_cm: 660,
+      failure_curve: curve_of([(600, 0.001), (650, 0.0001)]),
+    },
+  ]
+  ring = ring_of(sections, 0.001, last_year: 2036, sea_rise: 5.0)
+  expect_report(study.Study { ..ring, flood_damage: 1000.0, setup_cost: 10.0 }, 1, """
+    NOT ACCEPTABLE: the flood probability is over the limit of 1 in 1,000 in 6 years, first in 2031.
+    Even at its cap, North is over the limit in 2035.
+    Even at its cap, Quay is over the limit in 2031.
+    This calendar leaves North over the limit, first in 2033.
+
+    Cost, discounted to 2030
+    Construction            0.00
+    Expected flood damage  11.62
+    Total                  11.62
+
+    Construction calendar
+    No section is raised.
+
+    Sections that reach their height cap
+    Section  From  Height cm  Cap cm
+    Quay     2030        403     403
+
+    Weakest section
+    Period     Section  Highest risk
+    2030-2036  Quay         1 in 288
+
+    Yearly risk
+    Year  Flood probability  Expected damage  Weakest
+    2030         1 in 1,148             0.87  Quay
+    2031           1 in 912             1.10  Quay     OVER LIMIT
+    2032           1 in 724             1.38  Quay     OVER LIMIT
+    2033           1 in 575             1.74  Quay     OVER LIMIT
+    2034           1 in 457             2.19  Quay     OVER LIMIT
+    2035           1 in 363             2.75  Quay     OVER LIMIT
+    2036           1 in 288             3.47  Quay     OVER LIMIT
 
     """)
 }

@@ -3,6 +3,10 @@ import random
 import ./curve { Curve, Point }
 import ./study { DecidedRaise, Section, Study }
 
+pub fn curve_of(points: [(Int, F64)]) -> Curve {
+  points.map(((height_cm, probability)) => Point { height_cm, probability })
+}
+
 // A section at 500 cm that fails once in 1,000 years, and ten times less often for each 50 cm more.
 pub fn sample_section(name: Str) -> Section {
   Section {
