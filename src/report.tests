@@ -194,6 +194,45 @@ test "each year is printed with its weakest section's risk, and marked if it's o
   }
 }
 
+// Returns the calendar year in which a schedule first leaves a section over the limit.
+fn first_over(study: Study, schedule: Schedule, at: Int) -> Int? {
+  for year, steps in schedule[at] {
+    probability = model_probability(study, study.sections[at], steps, year)
+    if model_exceeds(probability, study.max_flood_probability) { return study.first_year + year }
+  }
+
+  none
+}
+
+// Returns the lines that have to follow those of `even_at`.
+fn left_over_lines(study: Study, schedule: Schedule, even_at: Str) -> Text {
+  var lines = ""
+  for at, section in study.sections {
+    year = first_over(study, schedule, at) else continue
+    if even_at.contains(", {section.name} is over the limit in {year}.") { continue }
+    lines += "\nThis calendar leaves {section.name} over the limit, first in {year}."
+  }
+
+  lines
+}
+
+test "each section that's over the limit is named once with its first year, and no other is" (
+  seed: u32,
+) {
+  decided = with_decisions(random_study(seed, 4, 12, 4), seed)
+  for (study, schedule) in [random_plan(seed), (decided, best_schedule(decided))] {
+    verdict = report(study, schedule).split_text("\n\n")[0].lines()
+    for at, section in study.sections {
+      naming = verdict.filter(line => line.contains(section.name))
+      if first_over(study, schedule, at) is some(year) {
+        expect naming.count(line => line.ends_with(" in {year}.")) == 1
+      } else {
+        expect naming.is_empty()
+      }
+    }
+  }
+}
+
 test "the verdict counts the years over the limit, and names each cap that's too low" (seed: u32) {
   (study, schedule) = random_plan(seed)
   limit = study.max_flood_probability
@@ -221,6 +260,7 @@ test "the verdict counts the years over the limit, and names each cap that's too
     expected += "\nEven at {top}, {section.name} is over the limit in {2030 + first}."
   }
 
+  expected += left_over_lines(study, schedule, expected)
   expect report(study, schedule).split_text("\n\n")[0] == expected
 }
 
@@ -322,6 +362,7 @@ test "the random plans have ties, many periods, caps, joint works and both verdi
     "NOT ACCEPTABLE",
     "Even at its cap",
     "no room for another step",
+    "This calendar leaves",
     "None.",
     "Joint setup",
   ] {
@@ -436,6 +477,8 @@ test "the margin is given once, from the limit or else from the weakest cap" (se
   for at, by_steps in notches {
     expect schedule[at].all(steps => steps == by_steps.find_where(notch => notch <= most))
     expect text.contains("Even at its cap, S{at}") == (by_steps[3] > 3)
+    expect text.contains("This calendar leaves S{at}")
+      == (by_steps[3] <= 3 < by_steps[schedule[at][0]])
   }
 }
 
@@ -463,7 +506,9 @@ test "the printed calendar has just the decided raises marked, and the others in
   }
 }
 
-test "the verdict ends with each section that can't be raised enough in time" (seed: u32) {
+test "the verdict ends with the sections that can't be raised in time, and those left over" (
+  seed: u32,
+) {
   study = with_decisions(random_study(seed, 4, 12, 4), seed)
   limit = study.max_flood_probability
   var expected = ""
@@ -479,8 +524,9 @@ test "the verdict ends with each section that can't be raised enough in time" (s
     }
   }
 
-  text = report(study, best_schedule(study))
-  verdict = text.split_text("\n\n")[0]
+  schedule = best_schedule(study)
+  verdict = report(study, schedule).split_text("\n\n")[0]
+  expected += left_over_lines(study, schedule, verdict)
   expect verdict.ends_with(expected) and verdict.count("by then") == expected.count("by then")
   expect verdict.starts_with("Acceptable") == not verdict.contains("Even at ")
 }
