@@ -25,6 +25,8 @@
 11. Every row that's shown says just what that year's row says in the full table.
 12. No report rests on a flat first stretch, under a probability of 1, continued below its curve's
     first point.
+13. Every section that the calendar leaves over my limit is named under the verdict, with the first
+    year in which it's over.
 
 ## Other rules that a user would notice
 - A raise protects from the start of its year, and can come in the first year. A section is raised

@@ -167,6 +167,18 @@ breaks a limit of 0.001. The margin is fixed, and the schedule, the report and t
 by it. In a year when no schedule can keep the limit, the ring is as safe as it can be, to the
 same margin. Odds are rounded down, unless they're within that margin of the nearest figure.
 
+Once one section holds the ring over the limit, it doesn't pay to keep the others within it. So every
+section that the calendar leaves over the limit is named under the verdict, with its first such year.
+With the example's old harbor capped at 610:
+
+    NOT ACCEPTABLE: the flood probability is over the limit of 1 in 1,000 in 56 years, first in 2095.
+    Even at its cap, Old harbor is over the limit in 2095.
+    This calendar leaves Sea wall over the limit, first in 2127.
+    This calendar leaves River bend over the limit, first in 2107.
+
+Those lines follow the "Even at" lines, in the study's order. One is left out only if an "Even at"
+line has the same section and year.
+
 ## How it searches
 Dynamic programming gives one section its cheapest schedule while the others keep theirs. The same
 method tries joint works for the whole ring, for each pair of sections, for all but one, and for the
@@ -250,6 +262,8 @@ These are proved, with any `--every`:
   year is the first in which that's so, and its height is the one that it ends with.
 - The years chosen for the yearly table are just those listed under "A shorter yearly table", once
   each and in order. No year that's over the limit is left out.
+- Every section that the calendar leaves over the limit is in the list that the verdict names, with
+  the first year in which it's over. That the list has nothing false, and its order, are only tested.
 - The report's text above the yearly table is the same with any N.
 
 These are only tested, mostly against a separate, plain model:

@@ -7,13 +7,13 @@ import ./calendar {
 import ./conflict { has_no_conflict }
 import ./curve { Probability }
 import ./free_hand { free_hand_outcome }
-import ./reach { tallest_track }
+import ./overrun { Overrun, overruns }
 import ./risk {
-  YearRisk, is_acceptable, is_over, is_within, keeps_limit, periods, probability_at_cap,
-  total_expected_damage, yearly_risks,
+  YearRisk, is_acceptable, is_over, is_within, keeps_limit, periods, total_expected_damage,
+  yearly_risks,
 }
 import ./schedule { Schedule, is_buildable, is_raised_in, rises_in }
-import ./study { Section, Study }
+import ./study { Study }
 
 const longest_odds = 1_000_000_000_000
 
@@ -38,7 +38,7 @@ fn findings(study: Study, schedule: Schedule, risks: [YearRisk]) -> Text {
   verdict = if is_acceptable(study, schedule) { "Acceptable" } else { "NOT ACCEPTABLE" }
   works = raises(study, schedule)
   parts = [
-    limit_part(study, risks),
+    limit_part(study, schedule, risks),
     cost_part(study, works, risks) + free_hand_line(study, schedule),
     calendar_part(study, works),
     cap_part(study, schedule),
@@ -47,47 +47,26 @@ fn findings(study: Study, schedule: Schedule, risks: [YearRisk]) -> Text {
   "{verdict}: {parts.join("\n")}"
 }
 
-fn limit_part(study: Study, risks: [YearRisk]) -> Text {
+fn limit_part(study: Study, schedule: Schedule, risks: [YearRisk]) -> Text {
   limit = "the limit of {odds(study.max_flood_probability)}"
   first = risks.find_where(risk => risk.breaks_limit(study))
     else return "the flood probability is within {limit} in every year.\n"
   years = risks.count(risk => risk.breaks_limit(study)).with_noun("year", "years")
   "the flood probability is over {limit} in {years}, first in {study.first_year + first}.\n"
-    + study.sections.filter_map(section => low_cap_line(study, section)).join("")
-    + study.sections.filter_map(section => held_back_line(study, section)).join("")
+    + overruns(study, schedule).map(overrun => overrun_line(study, overrun)).join("")
 }
 
-// Points to a section that can't be raised enough, since the analyst has to change its cap or the
-// step.
-fn low_cap_line(study: Study, section: Section) -> Text? {
-  top_cm = study.height_after(section, study.steps_to_cap(section))
-  top = if top_cm == section.max_height_cm {
-    "its cap"
-  } else {
-    "{top_cm} cm, with no room for another step"
+fn overrun_line(study: Study, overrun: Overrun) -> Text {
+  section = study.sections[overrun.section]
+  year = study.first_year + overrun.year
+  height: Text = match overrun.cause {
+    :low_cap(top_cm) if top_cm == section.max_height_cm => "its cap"
+    :low_cap(top_cm) => "{top_cm} cm, with no room for another step"
+    :held_back(most_cm) => "{most_cm} cm, the most it can be by then"
+    :left_low => return "This calendar leaves {section.name} over the limit, first in {year}.\n"
   }
 
-  for year in 0..study.year_count() {
-    if is_over(probability_at_cap(study, section, year), study.max_flood_probability) {
-      return "Even at {top}, {section.name} is over the limit in {study.first_year + year}.\n"
-    }
-  }
-
-  none
-}
-
-// Points to a section whose cap would do, but which can't be raised enough in time.
-fn held_back_line(study: Study, section: Section) -> Text? {
-  limit = study.max_flood_probability
-  for year, steps in tallest_track(study, section) {
-    if is_over(study.probability_after(section, steps, year), limit)
-        and not is_over(probability_at_cap(study, section, year), limit) {
-      return "Even at {study.height_after(section, steps)} cm, the most it can be by then, "
-        + "{section.name} is over the limit in {study.first_year + year}.\n"
-    }
-  }
-
-  none
+  "Even at {height}, {section.name} is over the limit in {year}.\n"
 }
 
 fn cost_part(study: Study, works: [Raise], risks: [YearRisk]) -> Text {

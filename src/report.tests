@@ -8,6 +8,7 @@ import ./samples {
   random_schedule, random_study, sample_section, sample_study, section_of_strength, with_decisions,
 }
 import ./search { best_schedule }
+import ./study { Section }
 
 test "odds are exact for a round probability, and otherwise never understate it" {
   expect odds(0.0001) == "1 in 10,000"
