@@ -1189,3 +1189,78 @@ test "a section is named again if the calendar leaves it over sooner than its ca
 
     """)
 }
+
+// A ring whose limit is 1 in 100, so that it's the damage that calls for raises.
+fn costly_floods(take sections: List<study.Section>) -> study.Study {
+  study.Study {
+    ..polder(sections),
+    flood_damage: 20000.0,
+    discount_rate_percent: 7.0,
+    max_flood_probability: 0.01,
+  }
+}
+
+test "under a long gap, a section doesn't wait for another's work" with scenarios {
+  bank = study.Section {
+    ..sample_section("Bank"),
+    max_height_cm: 800,
+    failure_curve: curve_of([(500, 0.005), (530, 0.0005)]),
+    cost_per_cm: 0.1,
+    cost_growth_percent_per_cm: 1.0,
+  }
+
+  quay = study.Section {
+    ..sample_section("Quay"),
+    max_height_cm: 550,
+    failure_curve: curve_of([(500, 0.0001), (540, 0.00001)]),
+    fixed_cost: 100.0,
+  }
+
+  ring = study.Study {
+    ..costly_floods([bank, quay]),
+    last_year: 2080,
+    sea_rise_cm_per_year: 1.5,
+    economic_growth_percent: 3.0,
+    min_years_between_raises: 30,
+    setup_cost: 0.0,
+  }
+
+  expect_printed("--every 50 study.json", ring, """
+    Acceptable: the flood probability is within the limit of 1 in 100 in every year.
+
+    Cost, discounted to 2030
+    Construction            91.40
+    Expected flood damage   68.57
+    Total                  159.97
+
+    Construction calendar
+    Year  Work    Raise cm   Height cm    Cost  Year's cost
+    2030  Setup                           0.00        34.28
+            Bank       +90  500 -> 590   34.28
+    2045  Setup                           0.00       150.00
+            Quay       +50  500 -> 550  150.00
+    2060  Setup                           0.00        20.91
+            Bank       +20  590 -> 610   20.91
+
+    Sections that reach their height cap
+    Section  From  Height cm  Cap cm
+    Quay     2045        550     550
+
+    Weakest section
+    Period     Section  Highest risk
+    2030-2044  Quay       1 in 2,985
+    2045-2059  Bank       1 in 7,096
+    2060-2080  Quay       1 in 2,371
+
+    Yearly risk
+    Year  Flood probability  Expected damage  Weakest
+    2030        1 in 10,000             2.00  Quay
+    2044         1 in 2,985            10.13  Quay
+    2045        1 in 35,565             0.88  Bank
+    2050        1 in 20,000             1.81  Bank
+    2059         1 in 7,096             6.64  Bank
+    2060        1 in 13,335             3.64  Quay
+    2080         1 in 2,371            36.97  Quay
+
+    """)
+}
