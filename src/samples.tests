@@ -156,6 +156,46 @@ pub fn random_gap_study(
   }
 }
 
+fn random_slope(edit rng: random.Rng, low: F64, high: F64) -> Curve {
+  probability = draw(edit rng, low, high)
+  curve_of([(500, probability), (530 + rng.below(25), probability / 10.0)])
+}
+
+// Makes a study with a weak section that's cheap to raise and a strong one that's dear, a long gap,
+// and little or no setup to share.
+pub fn random_uneven_study(seed: u32) -> Study {
+  var rng = random.new(seed)
+  cheap = Section {
+    ..sample_section("Cheap"),
+    failure_curve: random_slope(edit rng, 0.002, 0.008),
+    cost_per_cm: draw(edit rng, 0.05, 0.3),
+    fixed_cost: draw(edit rng, 0.0, 10.0),
+    cost_growth_percent_per_cm: draw(edit rng, 0.0, 1.5),
+  }
+
+  dear = Section {
+    ..sample_section("Dear"),
+    max_height_cm: 530 + 10 * rng.below(5),
+    failure_curve: random_slope(edit rng, 0.00005, 0.0003),
+    cost_per_cm: draw(edit rng, 0.5, 1.5),
+    fixed_cost: draw(edit rng, 40.0, 150.0),
+  }
+
+  Study {
+    first_year: 2030,
+    last_year: 2070 + rng.below(25),
+    sea_rise_cm_per_year: draw(edit rng, 1.0, 2.0),
+    economic_growth_percent: draw(edit rng, 2.0, 4.0),
+    discount_rate_percent: draw(edit rng, 4.0, 8.0),
+    flood_damage: draw(edit rng, 10_000.0, 30_000.0),
+    max_flood_probability: 0.01,
+    step_cm: 10,
+    min_years_between_raises: 20 + rng.below(21),
+    setup_cost: [0.0, 0.0, 5.0][rng.below(3)],
+    sections: if rng.below(2) == 0 { [cheap, dear] } else { [dear, cheap] },
+  }
+}
+
 // Gives half of the sections a recent raise, and about as many a decided one or two in the
 // first `years`. Half of the studies open late, and a few never do.
 pub fn with_decisions(take study: Study, seed: u32, years: Size = 10_000) -> Study {

@@ -1,7 +1,8 @@
 import ./model { every_track, least_cost, least_cost_with_gap, least_cost_without_gap, model_cost }
 import ./risk { is_acceptable, yearly_risks }
 import ./samples {
-  is_about, random_gap_study, random_study, sample_section, sample_study, with_decisions,
+  is_about, random_gap_study, random_study, random_uneven_study, sample_section, sample_study,
+  with_decisions,
 }
 import ./study { Section }
 
@@ -270,4 +271,16 @@ test "the rings with decided raises on which the search is known to miss get no 
 
   decided_early = with_decisions(random_gap_study(29, 2, 80, 8, 30), 29, years: 20)
   expect 0.0 <= percent_over_least_in_parts(decided_early, 8) <= 1.093
+}
+
+test "these rings of a cheap section and a dear one get the cheapest schedule" {
+  set_time_limit(120s)
+  for seed in u32(0)..100 { expect percent_over_least(random_uneven_study(seed)) == 0.0 }
+}
+
+test "those rings get the cheapest schedule when they're cut into parts, too" {
+  set_time_limit(120s)
+  for seed in u32(0)..50 {
+    expect percent_over_least_in_parts(random_uneven_study(seed), 4) == 0.0
+  }
 }
