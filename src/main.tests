@@ -1264,3 +1264,122 @@ test "under a long gap, a section doesn't wait for another's work" with scenario
 
     """)
 }
+
+fn decided_once(name: Str, year: Int, raise_cm: Int, curve: [(Int, F64)]) -> study.Section {
+  study.Section {
+    ..decided_section(name, [(year, raise_cm)]),
+    max_height_cm: 650,
+    failure_curve: curve_of(curve),
+    cost_per_cm: 0.2,
+    fixed_cost: 20.0,
+  }
+}
+
+fn dear_setup(take sections: List<study.Section>) -> study.Study {
+  study.Study {
+    ..costly_floods(sections),
+    last_year: 2100,
+    sea_rise_cm_per_year: 0.5,
+    economic_growth_percent: 1.0,
+    min_years_between_raises: 5,
+    setup_cost: 250.0,
+  }
+}
+
+test "two sections join each other's decided works, in place of a third" with scenarios {
+  ring = dear_setup([
+    decided_once("North", 2035, 40, [(500, 0.0014), (540, 0.00014)]),
+    decided_once("South", 2044, 40, [(500, 0.0014), (540, 0.00014)]),
+  ])
+
+  expect_printed("--every 50 study.json", ring, """
+    Acceptable: the flood probability is within the limit of 1 in 100 in every year.
+
+    Cost, discounted to 2030
+    Construction           339.05
+    Expected flood damage  154.69
+    Total                  493.74
+    Joint works save 275.20 in setup.
+    With a free hand the total would be 330.56, within the limit.
+
+    Construction calendar
+    Year  Work         Raise cm   Height cm    Cost  Year's cost
+    2035  Joint setup                        250.00       308.00
+            North           +40  500 -> 540   28.00               decided
+            South           +50  500 -> 550   30.00
+    2044  Joint setup                        250.00       308.00
+            North           +50  540 -> 590   30.00
+            South           +40  550 -> 590   28.00               decided
+
+    Sections that reach their height cap
+    None.
+
+    Weakest section
+    Period     Section  Highest risk
+    2030-2100  North        1 in 636
+
+    Yearly risk
+    Year  Flood probability  Expected damage  Weakest
+    2030           1 in 714            28.00  North
+    2034           1 in 636            32.69  North
+    2035         1 in 6,185             3.40  North
+    2043         1 in 4,913             4.63  North
+    2044        1 in 84,893             0.27  North
+    2050        1 in 71,428             0.34  North
+    2100        1 in 16,938             2.37  North
+
+    """)
+}
+
+test "sections that differ join each other's decided works too" with scenarios {
+  later = study.Section {
+    ..decided_once("North", 2047, 50, [(500, 0.0015), (540, 0.00015)]),
+    cost_per_cm: 0.3,
+    fixed_cost: 10.0,
+  }
+
+  ring = study.Study {
+    ..dear_setup([later, decided_once("South", 2035, 40, [(500, 0.002), (540, 0.0002)])]),
+    flood_damage: 10000.0,
+    discount_rate_percent: 4.0,
+  }
+
+  expect_printed("--every 50 study.json", ring, """
+    Acceptable: the flood probability is within the limit of 1 in 100 in every year.
+
+    Cost, discounted to 2030
+    Construction           404.18
+    Expected flood damage  128.24
+    Total                  532.42
+    Joint works save 333.83 in setup.
+    With a free hand the total would be 332.47, within the limit.
+
+    Construction calendar
+    Year  Work         Raise cm   Height cm    Cost  Year's cost
+    2035  Joint setup                        250.00       300.00
+            North           +40  500 -> 540   22.00
+            South           +40  500 -> 540   28.00               decided
+    2047  Joint setup                        250.00       307.00
+            North           +50  540 -> 590   25.00               decided
+            South           +60  540 -> 600   32.00
+
+    Sections that reach their height cap
+    None.
+
+    Weakest section
+    Period     Section  Highest risk
+    2030-2046  South        1 in 445
+    2047-2100  North     1 in 15,809
+
+    Yearly risk
+    Year  Flood probability  Expected damage  Weakest
+    2030           1 in 500            20.00  South
+    2034           1 in 445            23.35  South
+    2035         1 in 4,329             2.43  South
+    2046         1 in 3,154             3.72  South
+    2047        1 in 72,678             0.16  North
+    2050        1 in 66,666             0.18  North
+    2100        1 in 15,809             1.27  North
+
+    """)
+}
