@@ -161,6 +161,40 @@ fn random_slope(edit rng: random.Rng, low: F64, high: F64) -> Curve {
   curve_of([(500, probability), (530 + rng.below(25), probability / 10.0)])
 }
 
+// Makes a study whose sections each have one decided raise, in a year of their own, and whose setup
+// is so dear that it often pays to build only in those years.
+pub fn random_apart_study(seed: u32, section_count: Size, step_cm: Int) -> Study {
+  var rng = random.new(seed), sections = List<Section>()
+  gap = 3 + rng.below(5)
+  var year = 2031 + rng.below(10)
+  for at in 0..section_count {
+    sections.push(Section {
+      ..decided_section("Section {at}", [(year, (20 + rng.below(50)) / step_cm * step_cm)]),
+      max_height_cm: 650,
+      failure_curve: random_slope(edit rng, 0.0005, 0.003),
+      cost_per_cm: draw(edit rng, 0.1, 0.5),
+      fixed_cost: draw(edit rng, 5.0, 30.0),
+    })
+
+    year += 1 + rng.below(18)
+  }
+
+  rng.shuffle(edit sections)
+  Study {
+    first_year: 2030,
+    last_year: 2100,
+    sea_rise_cm_per_year: draw(edit rng, 0.2, 1.0),
+    economic_growth_percent: draw(edit rng, 0.0, 2.5),
+    discount_rate_percent: draw(edit rng, 3.0, 8.0),
+    flood_damage: draw(edit rng, 5000.0, 30_000.0),
+    max_flood_probability: 0.01,
+    step_cm,
+    min_years_between_raises: gap,
+    setup_cost: [25.0, 100.0, 250.0][rng.below(3)],
+    sections,
+  }
+}
+
 // Makes a study with a weak section that's cheap to raise and a strong one that's dear, a long gap,
 // and little or no setup to share.
 pub fn random_uneven_study(seed: u32) -> Study {

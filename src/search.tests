@@ -1,8 +1,8 @@
 import ./model { every_track, least_cost, least_cost_with_gap, least_cost_without_gap, model_cost }
 import ./risk { is_acceptable, yearly_risks }
 import ./samples {
-  is_about, random_gap_study, random_study, random_uneven_study, sample_section, sample_study,
-  with_decisions,
+  is_about, random_apart_study, random_gap_study, random_study, random_uneven_study, sample_section,
+  sample_study, with_decisions,
 }
 import ./study { Section }
 
@@ -283,4 +283,19 @@ test "those rings get the cheapest schedule when they're cut into parts, too" {
   for seed in u32(0)..50 {
     expect percent_over_least_in_parts(random_uneven_study(seed), 4) == 0.0
   }
+}
+
+test "these rings with raises decided in different years get the cheapest schedule" {
+  set_time_limit(120s)
+  for seed in u32(0)..500 {
+    expect percent_over_least(random_apart_study(seed, 2, 10)) == 0.0
+  }
+
+  for seed in u32(0)..100 {
+    expect percent_over_least(random_apart_study(seed, 3, 20)) == 0.0
+  }
+}
+
+test "in these rings, several sections have to join a decided work together" {
+  expect percent_over_least_in_parts(random_apart_study(each(29, 74, 81, 182), 2, 10), 4) == 0.0
 }
