@@ -182,9 +182,14 @@ line has the same section and year.
 ## How it searches
 Dynamic programming gives one section its cheapest schedule while the others keep theirs. The same
 method tries joint works for the whole ring, for each pair of sections, for all but one, and for the
-strongest and the weakest sections of each work. The search ends when nothing helps. If past or
-decided raises or `first_open_year` close any year to a section, it also tries works that different
-sections do less than the gap apart, and making each work a step larger or smaller.
+strongest and the weakest sections of each work, until nothing helps. If past or decided raises or
+`first_open_year` close any year to a section, it also tries works that different sections do less
+than the gap apart, and making each work a step larger or smaller.
+
+Last, on any ring, it forces changes and lets the sections adapt. It lets sections build less than
+the gap apart, and has all that can join a work replan together. It bars a work from its year and
+those near it, and from its size. That's done for the first works, one more than there are sections,
+and is repeated while it saves over 0.1%.
 
 **It may miss the cheapest schedule, and nothing bounds by how much.** This is how it did against an
 exact solver on made-up rings. Those of eight or more are small rings with their sections cut into

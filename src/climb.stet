@@ -28,10 +28,34 @@ pub fn replanned(tables: Tables, schedule: Schedule, at: Size) -> Schedule {
     else panic("the top rung is safe enough")
 }
 
+// Gives one section its best track that adds no raise from `first` through `last`, if one is safe
+// enough.
+pub fn replanned_outside(
+  tables: Tables,
+  schedule: Schedule,
+  at: Size,
+  first: Size,
+  last: Size,
+) -> Schedule? {
+  var around = surroundings(tables, schedule, [at])
+  around.setup[first..last + 1].fill(F64.infinity())
+  ladder = Ladder.of_section(at, tables.sections[at].top)
+  climb_amid(tables, schedule, ladder, tables.study.min_years_between_raises, around)
+}
+
 // Returns the cheapest climb whose moves are at least `gap` years apart.
 pub fn climb_with_gap(tables: Tables, schedule: Schedule, ladder: Ladder, gap: Int) -> Schedule? {
+  climb_amid(tables, schedule, ladder, gap, surroundings(tables, schedule, ladder.members))
+}
+
+fn climb_amid(
+  tables: Tables,
+  schedule: Schedule,
+  ladder: Ladder,
+  gap: Int,
+  around: Surroundings,
+) -> Schedule? {
   years = tables.study.year_count()
-  around = surroundings(tables, schedule, ladder.members)
   bounds = stretch_bounds(tables, ladder.members)
 
   // A rung's outlook depends only on the higher rungs, so work down from the top.

@@ -34,9 +34,9 @@ test "a free hand gives the total and the verdict of the study with only its pas
 
 // The search is known to miss on this ring, and the decided raise leads it to a cheaper schedule.
 test "an acceptable schedule that beats the search with a free hand gives its own total" {
-  free = random_gap_study(277, 2, 80, 8, 20)
+  free = random_gap_study(156, 3, 50, 4, 15)
   var study = copy free
-  study.sections[1].decided_raises.push(DecidedRaise { year: 2061, raise_cm: 40 })
+  study.sections[1].decided_raises.push(DecidedRaise { year: 2067, raise_cm: 20 })
   own = best_schedule(study)
   expect model_cost(study, own) < model_cost(free, best_schedule(free)) - 0.1
 

@@ -1,6 +1,6 @@
 // Improves a schedule until none of its moves helps. The moves only propose schedules, and
 // `Search.consider` checks them, so the rules hold whatever a move does.
-import ./climb { cheapest_climb, climb_with_gap, replanned }
+import ./climb { cheapest_climb, climb_with_gap, replanned, replanned_outside }
 import ./conflict { has_no_conflict }
 import ./ladder { Ladder }
 import ./reach { tallest_schedule }
@@ -15,6 +15,9 @@ import ./tables { Tables, highest_schedule }
 
 // A smaller share of the cost than this may be only rounding.
 const least_gain = 1e-12
+
+// A round of shaking is slow, so it has to save this share of the cost to earn another.
+const least_shake_gain = 0.001
 
 const attempts = 5
 
@@ -60,6 +63,7 @@ pub fn best_schedule(study: Study) -> Schedule {
   }
 
   search.polish()
+  if study.sections.size > 1 { search.shake() }  // One section's climb is exact.
   search.best
 }
 
@@ -101,6 +105,66 @@ fn Search.polish(edit self) {
   }
 }
 
+// Some better schedules can only be reached by way of a dearer one, so these moves force a change
+// and let the sections adapt. They come last, so they can't lead the others astray.
+fn Search.shake(edit self) {
+  loop {
+    cost_before = @cost
+    @stagger_ring()
+
+    // The first works weigh most, and taking them all would make a long study several times slower.
+    var works_left = @best.size + 1
+    for year in 0..@tables.study.year_count() {
+      if works_left == 0 { break }
+      @join_work(year)
+      if @added_in(year).is_empty() { continue }
+      @move_work(year)
+      @resize_work(year)
+      works_left -= 1
+    }
+
+    if @cost < cost_before { @settle() }
+    if not (@cost < cost_before * (1.0 - least_shake_gain)) { return }
+  }
+}
+
+// A joint climb keeps the whole gap between any two works, so one section may be waiting for
+// another's turn. This lets them go at different times. Those that then go too often may only do
+// better together, so they also get a joint climb.
+fn Search.stagger_ring(edit self) {
+  ladder = Ladder.through(@tables, @whole_ring(), @best)
+  (climbed, hasty) = @staggered(ladder) else return
+  @consider_replanned(climbed)
+  if hasty.size > 1 {
+    @consider_replanned(
+      cheapest_climb(@tables, climbed, Ladder.through(@tables, hasty, climbed)) else return
+    )
+  }
+}
+
+// The sections that are free to join a work may only gain by it if they all do. Groups of two, or
+// of all but one, are left to `polish`.
+fn Search.join_work(edit self, year: Size) {
+  if not @best.any(track => is_raised_in(track, year)) { return }
+  open = @whole_ring().filter(at => @tables.sections[at].is_open[year])
+  if 2 < open.size < @best.size - 1 { @replan_jointly(open) }
+}
+
+// No section leaves a work while the others pay for its setup. So this bars them all from its year
+// and the gap before it, and then from its year and the gap after it.
+fn Search.move_work(edit self, year: Size) {
+  gap = @tables.study.min_years_between_raises
+  years_left = @tables.study.year_count() - 1 - year
+  for (first, last) in [(year - min(gap, year), year), (year, year + min(gap, years_left))] {
+    var moved = copy @best
+    for at in @added_in(year) {
+      moved = replanned_outside(@tables, moved, at, first, last) else continue
+    }
+
+    @consider_replanned(moved)
+  }
+}
+
 // The strongest sections of a joint work may do better to wait together, and the weakest to go
 // ahead together. So this cuts a year's work along its order of strength, and replans each side
 // that has more than a pair.
@@ -130,9 +194,13 @@ fn Search.resize_work(edit self, year: Size) {
       resized = cheapest_climb(@tables, resized, ladder) else continue
     }
 
-    for at in 0..resized.size { resized = replanned(@tables, resized, at) }
-    @consider(resized)
+    @consider_replanned(resized)
   }
+}
+
+fn Search.consider_replanned(edit self, take proposal: Schedule) {
+  for at in 0..proposal.size { proposal = replanned(@tables, proposal, at) }
+  @consider(proposal)
 }
 
 fn Search.consider(edit self, take proposal: Schedule) {
@@ -153,18 +221,24 @@ fn Search.try_ladder(edit self, ladder: Ladder) {
   @consider(cheapest_climb(@tables, @best, ladder) else panic("the top rung is safe enough"))
 }
 
-// Sections that are open in different years may need works that are closer than the gap, so this
-// lets the group move in any year, and then replans the members that were raised too often. Even
-// so, the ladder may have no safe climb.
-fn Search.try_staggered(edit self, ladder: Ladder) {
+// Lets a group move in any year, and then replans the members that were raised too often. It
+// returns those members too.
+fn Search.staggered(self, ladder: Ladder) -> (Schedule, List<Size>)? {
   study = @tables.study
-  var climbed = climb_with_gap(@tables, @best, ladder, 1) else return
+  var climbed = try climb_with_gap(@tables, @best, ladder, 1)
   hasty = ladder.members.filter(at => {
     most_steps = study.steps_to_cap(study.sections[at])
     not check_track(climbed[at], most_steps, study.min_years_between_raises)
   })
 
   for at in hasty { climbed = replanned(@tables, climbed, at) }
+  (climbed, hasty)
+}
+
+// Sections that are open in different years may need works that are closer than the gap. Even so,
+// the ladder may have no safe climb.
+fn Search.try_staggered(edit self, ladder: Ladder) {
+  (climbed, hasty) = @staggered(ladder) else return
   @consider(climbed)
 
   // Unless some were replanned, that was at least as cheap as a climb that keeps the gap.
