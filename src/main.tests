@@ -1383,3 +1383,42 @@ test "sections that differ join each other's decided works too" with scenarios {
 
     """)
 }
+
+test "a section whose centimeters are free is raised no further than helps" with scenarios {
+  var sections = polder_sections(770, 600, 1500)
+  sections[2].cost_per_cm = 0.0
+  ring = study.Study { ..polder(sections), last_year: 2060, flood_damage: 120000.0 }
+  expect_printed("--every 10 study.json", ring, """
+    Acceptable: the flood probability is within the limit of 1 in 1,000 in every year.
+
+    Cost, discounted to 2030
+    Construction           120.95
+    Expected flood damage  341.63
+    Total                  462.58
+    Joint works save 50.00 in setup.
+
+    Construction calendar
+    Year  Work          Raise cm   Height cm   Cost  Year's cost
+    2030  Joint setup                         25.00       120.95
+            Sea wall         +50  720 -> 770  46.41
+            River bend       +60  540 -> 600  29.54
+            Old harbor       +20  610 -> 630  20.00
+
+    Sections that reach their height cap
+    Section     From  Height cm  Cap cm
+    Sea wall    2030        770     770
+    River bend  2030        600     600
+
+    Weakest section
+    Period     Section     Highest risk
+    2030-2060  River bend    1 in 5,459
+
+    Yearly risk
+    Year  Flood probability  Expected damage  Weakest
+    2030        1 in 11,444            10.49  River bend
+    2040         1 in 8,942            16.04  River bend
+    2050         1 in 6,987            24.54  River bend
+    2060         1 in 5,459            37.54  River bend
+
+    """)
+}
