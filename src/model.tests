@@ -115,6 +115,28 @@ pub fn model_decided(study: Study, section: Section, year: Int) -> Int {
   (raise?.raise_cm else 0) / study.step_cm
 }
 
+// Lists the section and the year of each chosen raise that could be a step smaller, with the other
+// raises the same size, and neither the total nor any year's risk higher.
+pub fn model_needless(study: Study, schedule: [List<Size>]) -> List<(Int, Int)> {
+  var needless = List<(Int, Int)>()
+  for at, track in schedule {
+    for year, steps in track {
+      if steps == 0 or track.find(steps) != year { continue }
+      if model_decided(study, study.sections[at], year) > 0 { continue }
+      var lower = copy schedule
+      for later in year..track.size { lower[at][later] -= 1 }
+      is_riskier = List.filled_by(track.size, other => other).any(other => {
+        model_exceeds(model_weakest(study, lower, other).1, model_weakest(study, schedule, other).1)
+      })
+
+      is_dearer = model_exceeds(model_cost(study, lower), model_cost(study, schedule))
+      if not is_riskier and not is_dearer { needless.push((at, year)) }
+    }
+  }
+
+  needless
+}
+
 // Says whether a section may rise by this many steps in a year, where 0 is no raise. The cap and
 // the gap between the study's own raises are left to the caller.
 pub fn model_may_rise(study: Study, section: Section, year: Int, steps: Int) -> Bool {

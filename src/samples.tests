@@ -259,6 +259,25 @@ pub fn with_decisions(take study: Study, seed: u32, years: Size = 10_000) -> Stu
   study
 }
 
+// Makes steps tie: most sections' centimeters are free, and some raises, setups or floods are too.
+// Some curves level off.
+pub fn with_ties(take study: Study, seed: u32) -> Study {
+  var rng = random.new(seed ^ 0x3333_3333)
+  if rng.below(2) == 0 { study.setup_cost = 0.0 }
+  if rng.below(5) == 0 { study.flood_damage = 0.0 }
+  for edit section in study.sections {
+    if rng.below(4) > 0 { section.cost_per_cm = 0.0 }
+    if rng.below(4) > 0 { section.cost_growth_percent_per_cm = 0.0 }
+    if rng.below(2) == 0 { section.fixed_cost = 0.0 }
+    if rng.below(4) == 0 {
+      last = section.failure_curve[section.failure_curve.size - 1]
+      section.failure_curve += [Point { ..last, height_cm: last.height_cm + 10 }]
+    }
+  }
+
+  study
+}
+
 // Makes a schedule that can be built, with no regard for cost or safety.
 pub fn random_schedule(edit rng: random.Rng, study: Study) -> List<List<Size>> {
   study.sections.map(section => {

@@ -12,6 +12,7 @@ import ./schedule {
 }
 import ./study { Study }
 import ./tables { Tables, highest_schedule }
+import ./trim { has_no_needless_step }
 
 // A smaller share of the cost than this may be only rounding.
 const least_gain = 1e-12
@@ -33,6 +34,7 @@ pub fn best_schedule(study: Study) -> Schedule {
   proved require has_no_conflict(study)
   claim is_buildable(study, result)
   claim is_safe_enough(study, result)
+  claim has_no_needless_step(study, result)
 
   // Saving money never costs a limit that building as high and as soon as possible would have kept.
   claim if keeps_limit(study, tallest_schedule(study)) { keeps_limit(study, result) }

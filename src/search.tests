@@ -1,8 +1,10 @@
-import ./model { every_track, least_cost, least_cost_with_gap, least_cost_without_gap, model_cost }
+import ./model {
+  every_track, least_cost, least_cost_with_gap, least_cost_without_gap, model_cost, model_needless,
+}
 import ./risk { is_acceptable, yearly_risks }
 import ./samples {
   is_about, random_apart_study, random_gap_study, random_study, random_uneven_study, sample_section,
-  sample_study, with_decisions,
+  sample_study, with_decisions, with_ties,
 }
 import ./study { Section }
 
@@ -298,4 +300,13 @@ test "these rings with raises decided in different years get the cheapest schedu
 
 test "in these rings, several sections have to join a decided work together" {
   expect percent_over_least_in_parts(random_apart_study(each(29, 74, 81, 182), 2, 10), 4) == 0.0
+}
+
+test "no raise that the search chooses has a needless step" (seed: u32) {
+  blank = random_study(seed, 3, 10, 8)
+  for ring in [blank, with_decisions(blank, seed)] {
+    for study in [ring, with_ties(ring, seed)] {
+      expect model_needless(study, best_schedule(study)) == []
+    }
+  }
 }
