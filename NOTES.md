@@ -27,6 +27,8 @@
     first point.
 13. Every section that the calendar leaves over my limit is named under the verdict, with the first
     year in which it's over.
+14. No raise that the program chooses has a needless step, which is one that it could do without, with
+    the other raises the same size, and neither the total nor any year's risk higher.
 
 ## Other rules that a user would notice
 - A raise protects from the start of its year, and can come in the first year. A section is raised
@@ -35,6 +37,8 @@
 - A failure curve is a table of heights and probabilities at the first year's sea level.
 - Joint works share the ring's one setup cost, and never a section's fixed cost.
 - The schedule needn't be the very cheapest, so long as README.md says how far it has missed.
+- A step that lowers no year's risk by more than a trillionth counts as needless, unless the limit
+  needs it. If either of a section's raises could lose a step, the earlier one does.
 - If no schedule keeps the limit, one is still printed, and called not acceptable. It keeps the limit
   in every year that it can, and in the others it's as safe as it can be, to a trillionth.
 - A section has reached its cap when one more step would pass it.

@@ -191,6 +191,10 @@ the gap apart, and has all that can join a work replan together. It bars a work 
 those near it, and from its size. That's done for the first works, one more than there are sections,
 and is repeated while it saves over 0.1%.
 
+No raise that the program chooses has a needless step: one that it could do without, with the other
+raises the same size, and neither the total nor any year's risk higher. So a section with a
+`cost_per_cm` of 0 goes only as high as lowers the ring's risk. Decided raises stay as given.
+
 **It may miss the cheapest schedule, and nothing bounds by how much.** This is how it did against an
 exact solver on made-up rings. Those of eight or more are small rings with their sections cut into
 equal parts, since other large ones are beyond that solver's reach. Other rings may do worse.
@@ -256,6 +260,9 @@ These are proved, with any `--every`:
   includes decided raises, and the gap after `last_raised_year`.
 - Every decided raise is in the calendar, in its year and size, and no other raise comes before
   `first_open_year`.
+- If any raise that the program chose were a step smaller, with the others the same size, some year's
+  risk would be higher. That taking out needless steps never adds to the total or to a risk, beyond
+  the margin, is only tested.
 - The check of past and decided raises objects to exactly the four things that are listed under
   "Works that are already decided".
 - All of a year's raises are grouped into one work, which holds no other year's. That a work is
@@ -291,6 +298,7 @@ These are only tested, mostly against a separate, plain model:
   part of this.
 
 Two things are checked on every run. One is the study's own rules, such as its ranges. The other is
-each schedule that the search moves to. Only its first schedule is proved outright to keep the
-building rules, and the limit where it can be kept. For later ones, the rules above hold because a
-proved check comes first. Only a bug could fail it, and the program would then panic, with no report.
+each schedule that the search moves to. Only its first schedule, and taking the needless steps out of
+its last, are proved outright to keep the building rules, and the limit where it can be kept. For the
+others, the rules above hold because a proved check comes first. Only a bug could fail it, and the
+program would then panic, with no report.

@@ -12,7 +12,7 @@ import ./schedule {
 }
 import ./study { Study }
 import ./tables { Tables, highest_schedule }
-import ./trim { has_no_needless_step }
+import ./trim { has_no_needless_step, trimmed }
 
 // A smaller share of the cost than this may be only rounding.
 const least_gain = 1e-12
@@ -66,7 +66,7 @@ pub fn best_schedule(study: Study) -> Schedule {
 
   search.polish()
   if study.sections.size > 1 { search.shake() }  // One section's climb is exact.
-  search.best
+  trimmed(study, search.best)
 }
 
 fn Search.whole_ring(self) -> List<Size> { List.filled_by(@best.size, at => at) }
