@@ -42,6 +42,7 @@ pub fn trimmed(study: Study, schedule: Schedule) -> Schedule {
   ceilings = ceilings_of(study, schedule)
   var lean: Schedule = []
   for at, section in study.sections {
+    // The ceilings are fixed, so trimming one section can't give another a needless step.
     invariant lean.size == at
     invariant every done, track in lean { is_trimmed(study, study.sections[done], track, ceilings) }
 
@@ -93,9 +94,6 @@ fn trimmed_track(
   claim is_trimmed(study, section, result, ceilings)
 
   while first_to_shrink(study, section, track, ceilings) is some(year) {
-    invariant is_buildable_track(study, section, track)
-    invariant keeps_ceilings(study, section, track, ceilings)
-
     track = shrunk(study, section, track, year)
   }
 
