@@ -203,13 +203,13 @@ Every row was measured with the search as it is now.
 | Sections | Years | Minimum gap | Rings | Missed the cheapest | Worst miss seen |
 |-|-|-|-|-|-|
 | 1 | 150 | 30 | 200 | 0 | |
-| 2 | 60 to 120 | 15 to 30 | 700 | 5 | 1.14% |
-| 3 | 50 to 80 | 15 to 20 | 260 | 7 | 1.39% |
-| 3 | 25 | none | 2,000 | 2 | 1.22% |
-| 4 | 20 | none | 3,000 | 9 | 0.66% |
+| 2 | 60 to 120 | 15 to 30 | 700 | 2 | 0.08% |
+| 3 | 50 to 80 | 15 to 20 | 260 | 1 | 0.30% |
+| 3 | 25 | none | 2,000 | 0 | |
+| 4 | 20 | none | 3,000 | 4 | 0.66% |
 | 8 | 60 | 15 | 100 | 0 | |
-| 15 | 40 | 15 | 100 | 2 | 0.12% |
-| 16 | 80 | 30 | 100 | 3 | 5.20% |
+| 15 | 40 | 15 | 100 | 1 | 0.03% |
+| 16 | 80 | 30 | 100 | 2 | 4.86% |
 
 These rings each have at least one decided raise. About half of their sections have a recent raise,
 and about half of the studies open late. In the last two rows, setups and fixed costs are ten times
@@ -218,21 +218,37 @@ as high, and floods cost ten times as much.
 | Sections | Years | Minimum gap | Rings | Missed the cheapest | Worst miss seen |
 |-|-|-|-|-|-|
 | 1 | 150 | 30 | 200 | 0 | |
-| 2 | 60 to 120 | 15 to 30 | 700 | 10 | 7.12% |
+| 2 | 60 to 120 | 15 to 30 | 700 | 7 | 7.12% |
 | 3 | 50 to 80 | 15 to 20 | 260 | 1 | 0.39% |
-| 3 | 25 | none | 2,000 | 3 | 0.27% |
-| 4 | 20 | none | 1,000 | 2 | 0.11% |
-| 8 | 60 | 15 | 100 | 2 | 0.13% |
+| 3 | 25 | none | 2,000 | 2 | 0.23% |
+| 4 | 20 | none | 1,000 | 1 | 0.04% |
+| 8 | 60 | 15 | 100 | 0 | |
 | 15 | 40 | 15 | 100 | 1 | 0.13% |
 | 16 | 80 | 30 | 100 | 3 | 1.09% |
-| 2 | 80 | 15 | 500 | 14 | 0.37% |
-| 8 | 80 | 15 | 200 | 17 | 1.27% |
+| 2 | 80 | 15 | 500 | 12 | 0.29% |
+| 8 | 80 | 15 | 200 | 15 | 0.63% |
 
-For 300 years in steps of 10 cm, 20 sections take a second, and 100 take 40 seconds. The time grows
-with the square of the steps that are worth trying. If `cost_per_cm` is 0 they all are, so give such
-a section a real cap: the example then takes 90 seconds with caps of 9,999 cm and steps of 1 cm.
-Closed years make the search longer, and the free hand takes a second search. With past or decided
-raises on half of the sections, 20 took 11 seconds in place of 1, and 40 took 80 in place of 9.
+Two kinds of ring are hard for the search. In the first, each section has a raise decided in a year
+of its own, and the setup is often so dear that it pays to build only in those years. In the second, a
+weak section that's cheap to raise stands beside a strong one that's dear, with a long gap and little
+or no setup.
+
+| Kind | Sections | Years | Minimum gap | Rings | Missed the cheapest | Worst miss seen |
+|-|-|-|-|-|-|-|
+| Decided in different years | 2 | 71 | 3 to 7 | 10,000 | 19 | 1.92% |
+| Decided in different years | 3 | 71 | 3 to 7 | 600 | 3 | 0.55% |
+| Decided in different years | 8 | 71 | 3 to 7 | 200 | 12 | 2.32% |
+| Cheap beside dear | 2 | 41 to 65 | 20 to 40 | 10,000 | 14 | 0.94% |
+| Cheap beside dear | 8 | 41 to 65 | 20 to 40 | 200 | 2 | 0.42% |
+
+For 300 years in steps of 10 cm, 20 sections take 2 seconds, and 100 take a minute. Closed years make
+the search longer, and the free hand takes a second search. With past or decided raises on half of
+the sections, 20 took 6 seconds in place of 2, and 40 took 54 in place of 6.
+
+**Very generous caps can be slow.** The time grows with the square of the steps that are worth trying.
+They all are if `cost_per_cm` is 0, and very many are if a curve levels off, so that each step still
+helps a little. So give such a section a real cap. With caps of 9,999 cm and steps of 1 cm, the
+example takes 6 minutes if every `cost_per_cm` is 0, and over 3 if every curve nearly levels off.
 
 ## What's proved, and what's tested
 The proofs start from the study as the program has read it, and take each probability as it's
@@ -288,11 +304,12 @@ These are only tested, mostly against a separate, plain model:
   heights of up to a billion centimeters.
 - **The costs and the printing.** Each part of the report is compared with the model on generated
   schedules, which have ties, many periods, capped sections and joint works. So are the `decided`
-  marks, the "most it can be" lines and the free hand's total, on generated studies.
+  marks, the "most it can be" and "This calendar leaves" lines, and the free hand's total, on
+  generated studies.
 - **The rows that `--every` prints.** On generated schedules, their years are compared with the
   model's, and each row with that year's row in the full table.
 - **How cheap the schedule is.** The tests try every schedule of small rings, and use an exact solver
-  for up to 120 years, gaps of up to 30, and rings cut into up to 32 parts. For one section, the gaps
+  for up to 120 years, gaps of up to 40, and rings cut into up to 32 parts. For one section, the gaps
   go past 60 years.
 - **Exit codes 2 and 3,** and their messages. That a refused command line never exits with 0 or 1 is
   part of this.

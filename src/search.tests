@@ -129,7 +129,6 @@ test "under a long gap that mostly binds, these rings of two get the cheapest sc
 test "under a long gap that mostly binds, these rings of three get the cheapest schedule" {
   set_time_limit(120s)
   var studies = List.filled_by(16, seed => random_gap_study(u32(seed), 3, 50, 4, 15))
-  studies.remove(6)  // The search misses on this one, so it's in the next test.
   studies += List.filled_by(3, seed => random_gap_study(u32(seed), 3, 80, 5, 20))
   for study in studies { expect percent_over_least(study) == 0.0 }
   expect studies.count(gap_binds) > studies.size / 2
@@ -138,12 +137,16 @@ test "under a long gap that mostly binds, these rings of three get the cheapest 
 // A better search may do better on these, but it can't beat the cheapest schedule.
 test "the rings on which the search is known to miss the cheapest schedule get no worse" {
   set_time_limit(120s)
-  expect 0.0 <= percent_over_least(random_gap_study(12, 3, 80, 5, 20)) <= 1.387
-  expect 0.0 <= percent_over_least(random_gap_study(1810, 3, 25, 5, 0)) <= 1.223
-  expect 0.0 <= percent_over_least(random_gap_study(277, 2, 80, 8, 20)) <= 1.140
-  expect 0.0 <= percent_over_least(random_gap_study(156, 3, 50, 4, 15)) <= 0.893
-  expect 0.0 <= percent_over_least(random_gap_study(6, 3, 50, 4, 15)) <= 0.016
-  expect 0.0 <= percent_over_least_in_parts(random_gap_study(85, 2, 80, 8, 30), 8) <= 5.202
+  expect 0.0 <= percent_over_least(random_gap_study(156, 3, 50, 4, 15)) <= 0.301
+  expect 0.0 <= percent_over_least(random_uneven_study(7915)) <= 0.944
+  expect 0.0 <= percent_over_least_in_parts(random_gap_study(85, 2, 80, 8, 30), 8) <= 4.862
+}
+
+test "these rings need shaking to get the cheapest schedule" {
+  set_time_limit(120s)
+  expect percent_over_least(random_gap_study(12, 3, 80, 5, 20)) == 0.0
+  expect percent_over_least(random_gap_study(1810, 3, 25, 5, 0)) == 0.0
+  expect percent_over_least(random_gap_study(277, 2, 80, 8, 20)) == 0.0
 }
 
 // The strong sections keep the limit until 2036, and waiting saves each of them 13.96. It takes all
@@ -273,6 +276,9 @@ test "the rings with decided raises on which the search is known to miss get no 
 
   decided_early = with_decisions(random_gap_study(29, 2, 80, 8, 30), 29, years: 20)
   expect 0.0 <= percent_over_least_in_parts(decided_early, 8) <= 1.093
+
+  expect 0.0 <= percent_over_least(random_apart_study(4381, 2, 10)) <= 1.924
+  expect 0.0 <= percent_over_least_in_parts(random_apart_study(21, 2, 10), 4) <= 2.321
 }
 
 test "these rings of a cheap section and a dear one get the cheapest schedule" {
