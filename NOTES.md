@@ -1,9 +1,7 @@
 # Notes
 
 ## Open questions about the spec
-- Should `--every` leave out years that are over the limit? Its ticket says that the years in between
-  are left out, but the marked years would then disagree with the verdict, against rule 8. So those
-  years keep their rows, and a schedule that's over the limit for long has a long table.
+None.
 
 ## Rules that must always hold
 1. A schedule that's over my limit by more than a trillionth of it, in any year, is never called
@@ -53,6 +51,7 @@
   has no say in the verdict.
 - A section that starts at its cap is named as capped from the first year.
 - Only the report's cost summary is discounted. The calendar and the yearly damage aren't.
+- Money has two decimals, whatever its unit.
 - `--every` is refused if it's given twice.
 - Sea rise, growth and the discount rate may be negative. Years run from 0 to 9999.
 - A study is refused for an unknown field, for a curve on which a higher dike is likelier to fail,
