@@ -226,7 +226,7 @@ as high, and floods cost ten times as much.
 | 15 | 40 | 15 | 100 | 1 | 0.13% |
 | 16 | 80 | 30 | 100 | 3 | 1.09% |
 | 2 | 80 | 15 | 500 | 12 | 0.29% |
-| 8 | 80 | 15 | 200 | 15 | 0.63% |
+| 8 | 80 | 15 | 200 | 15 | 0.62% |
 
 Two kinds of ring are hard for the search. In the first, each section has a raise decided in a year
 of its own, and the setup is often so dear that it pays to build only in those years. In the second, a
