@@ -1,14 +1,8 @@
 import random
-import ./samples { is_about, random_curve }
+import ./samples { curve_of, is_about, random_curve }
 
 // A factor of 10 for each 50 cm at first, and then for each 100 cm.
-fn bent_curve() -> Curve {
-  [
-    Point { height_cm: 400, probability: 0.01 },
-    Point { height_cm: 500, probability: 0.0001 },
-    Point { height_cm: 700, probability: 0.000001 },
-  ]
-}
+fn bent_curve() -> Curve { curve_of([(400, 0.01), (500, 0.0001), (700, 0.000001)]) }
 
 test "the curve is exact at its points" {
   for point in bent_curve() {
@@ -29,7 +23,7 @@ test "extreme heights still give a probability" {
 }
 
 test "a flat curve stays flat" {
-  flat: Curve = [Point { height_cm: 0, probability: 0.5 }, Point { height_cm: 1, probability: 0.5 }]
+  flat = curve_of([(0, 0.5), (1, 0.5)])
   expect probability_at(flat, each(-F64.infinity(), 0.5, 1e9, F64.infinity())) == 0.5
 }
 
@@ -66,9 +60,6 @@ test "on any curve, a higher dike is never likelier to fail" (seed: u32) {
 }
 
 test "rounding doesn't make a dike safer just below a point than at it" {
-  curve: Curve = [
-    Point { height_cm: 0, probability: 0.0013 },
-    Point { height_cm: 100, probability: 0.0007 },
-  ]
+  curve = curve_of([(0, 0.0013), (100, 0.0007)])
   expect probability_at(curve, F64(100.0).nextafter(0.0)) == 0.0007
 }

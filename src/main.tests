@@ -1,7 +1,6 @@
 // These tests run the real main on a simulated machine.
 import json
 import server/scenarios { CommandResult, run_command, start_command }
-import ./curve { Point }
 import ./samples { curve_of, decided_section, sample_section, sample_study }
 
 // The sea rises so fast that both sections need one step in the fourth year.
@@ -71,10 +70,7 @@ fn round_section(height_cm: Int, max_height_cm: Int) -> study.Section {
     ..sample_section("North"),
     height_cm,
     max_height_cm,
-    failure_curve: [
-      Point { height_cm: 500, probability: 0.01 },
-      Point { height_cm: 550, probability: 0.001 },
-    ],
+    failure_curve: curve_of([(500, 0.01), (550, 0.001)]),
   }
 }
 
@@ -83,10 +79,7 @@ fn barely_over(max_height_cm: Int) -> study.Section {
   study.Section {
     ..sample_section("North"),
     max_height_cm,
-    failure_curve: [
-      Point { height_cm: 500, probability: 0.0010000000001 },
-      Point { height_cm: 550, probability: 0.0001 },
-    ],
+    failure_curve: curve_of([(500, 0.0010000000001), (550, 0.0001)]),
   }
 }
 
@@ -243,10 +236,7 @@ test "a section that's exactly as safe as the capped one isn't raised" with scen
     ..sample_section("Quay"),
     height_cm: 400,
     max_height_cm: 400,
-    failure_curve: [
-      Point { height_cm: 400, probability: 0.00001 },
-      Point { height_cm: 450, probability: 0.000001 },
-    ],
+    failure_curve: curve_of([(400, 0.00001), (450, 0.000001)]),
   }
 
   ring = ring_of([quay, round_section(650, 700)], 0.000001)
@@ -372,10 +362,7 @@ test "a dike that's barely over the limit is raised" with scenarios {
 fn gentle_section(name: Str, limit_cm: Int, decided: [(Int, Int)]) -> study.Section {
   study.Section {
     ..decided_section(name, decided),
-    failure_curve: [
-      Point { height_cm: limit_cm - 100, probability: 0.01 },
-      Point { height_cm: limit_cm, probability: 0.001 },
-    ],
+    failure_curve: curve_of([(limit_cm - 100, 0.01), (limit_cm, 0.001)]),
     cost_per_cm: 0.5,
   }
 }
@@ -692,10 +679,7 @@ fn steep_section(
     ..decided_section(name, decided),
     height_cm,
     max_height_cm: height_cm + 100,
-    failure_curve: [
-      Point { height_cm, probability },
-      Point { height_cm: height_cm + 60, probability: probability / 10.0 },
-    ],
+    failure_curve: curve_of([(height_cm, probability), (height_cm + 60, probability / 10.0)]),
     cost_per_cm,
     fixed_cost,
   }
@@ -992,11 +976,7 @@ fn meadow(height_cm: Int, last_year: Int) -> study.Study {
     name: "Meadow",
     height_cm,
     max_height_cm: 800,
-    failure_curve: [
-      Point { height_cm: 500, probability: 0.001 },
-      Point { height_cm: 520, probability: 0.001 },
-      Point { height_cm: 600, probability: 0.0001 },
-    ],
+    failure_curve: curve_of([(500, 0.001), (520, 0.001), (600, 0.0001)]),
     cost_per_cm: 1.0,
   }
 

@@ -1,11 +1,11 @@
 import random
-import ./curve { Point }
 import ./model {
   model_cost, model_exceeds, model_most_steps, model_probability, model_raise, model_shown_years,
   model_weakest,
 }
 import ./samples {
-  random_schedule, random_study, sample_section, sample_study, section_of_strength, with_decisions,
+  curve_of, random_schedule, random_study, sample_section, sample_study, section_of_strength,
+  with_decisions,
 }
 import ./search { best_schedule }
 import ./study { Section }
@@ -461,10 +461,9 @@ test "the margin is given once, from the limit or else from the weakest cap" (se
   sections = List.filled_by(3, at => Section {
     ..sample_section("S{at}"),
     max_height_cm: 503,
-    failure_curve: List.filled_by(4, steps => Point {
-      height_cm: 500 + steps,
-      probability: limit * (1.0 + F64(notches[at][steps]) * 0.3e-12),
-    }),
+    failure_curve: curve_of(List.filled_by(4, steps => {
+      (500 + steps, limit * (1.0 + F64(notches[at][steps]) * 0.3e-12))
+    })),
   })
 
   study = limit_only_study(sections, limit)
@@ -606,11 +605,7 @@ test "a study of one year has one row, though it's the first, the last, round an
 test "a row that's left out doesn't widen a column" {
   between = Section {
     ..sample_section("A very long name"),
-    failure_curve: [
-      Point { height_cm: 450, probability: 0.005 },
-      Point { height_cm: 490, probability: 0.005 },
-      Point { height_cm: 500, probability: 0.0005 },
-    ],
+    failure_curve: curve_of([(450, 0.005), (490, 0.005), (500, 0.0005)]),
   }
 
   study = Study {

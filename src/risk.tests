@@ -1,7 +1,7 @@
 import random
-import ./curve { Point }
 import ./samples {
-  is_about, random_curve, random_schedule, sample_section, sample_study, section_of_strength,
+  curve_of, is_about, random_curve, random_schedule, sample_section, sample_study,
+  section_of_strength,
 }
 
 // North is raised first, and South overtakes it two years later.
@@ -28,7 +28,7 @@ test "a risk that equals the limit is acceptable, and over a trillionth more isn
 }
 
 fn accepts(probability: F64, limit: F64) -> Bool {
-  failure_curve = [500, 550].map(height_cm => Point { height_cm, probability })
+  failure_curve = curve_of([(500, probability), (550, probability)])
   north = Section { ..sample_section("North"), failure_curve }
   study = Study { ..sample_study(), max_flood_probability: limit, sections: [north] }
   is_acceptable(study, [List.filled(6, 0)])
@@ -92,10 +92,7 @@ fn section_at(name: Str, height_cm: Int) -> Section {
     ..sample_section(name),
     height_cm,
     max_height_cm: height_cm + 200,
-    failure_curve: [
-      Point { height_cm, probability: 0.001 },
-      Point { height_cm: height_cm + 50, probability: 0.0001 },
-    ],
+    failure_curve: curve_of([(height_cm, 0.001), (height_cm + 50, 0.0001)]),
   }
 }
 
@@ -124,10 +121,7 @@ test "the weakest section is the one that whole numbers give, however the curves
 test "a dike on a sheer curve keeps a limit that it's exactly at" {
   north = Section {
     ..section_at("North", 650),
-    failure_curve: [
-      Point { height_cm: 649, probability: 0.1 },
-      Point { height_cm: 650, probability: 1e-11 },
-    ],
+    failure_curve: curve_of([(649, 0.1), (650, 1e-11)]),
   }
 
   study = Study {
@@ -150,10 +144,10 @@ test "rounding takes under a tenth of the margin, however high the dike or steep
     (tens_per_mm, sea_rise_mm) = (1 + rng.below(2), rng.below(9) - 2)
     north = Section {
       ..section_at("North", height_cm),
-      failure_curve: [
-        Point { height_cm: height_cm - 3, probability: 1.0 },
-        Point { height_cm: height_cm - 2, probability: F64.from_decimal(1, -10 * tens_per_mm) },
-      ],
+      failure_curve: curve_of([
+        (height_cm - 3, 1.0),
+        (height_cm - 2, F64.from_decimal(1, -10 * tens_per_mm)),
+      ]),
     }
 
     study = Study {

@@ -13,10 +13,7 @@ pub fn sample_section(name: Str) -> Section {
     name,
     height_cm: 500,
     max_height_cm: 700,
-    failure_curve: [
-      Point { height_cm: 500, probability: 0.001 },
-      Point { height_cm: 550, probability: 0.0001 },
-    ],
+    failure_curve: curve_of([(500, 0.001), (550, 0.0001)]),
     cost_per_cm: 1.0,
     fixed_cost: 5.0,
   }
@@ -88,10 +85,9 @@ pub fn section_of_strength(
     ..sample_section(name),
     height_cm: foot + strength,
     max_height_cm: foot + strength + 200,
-    failure_curve: [first, first + 1 + rng.below(3)].map(tens => Point {
-      height_cm: foot + tens * tenfold,
-      probability: F64.from_decimal(1, -tens),
-    }),
+    failure_curve: curve_of([first, first + 1 + rng.below(3)].map(tens => {
+      (foot + tens * tenfold, F64.from_decimal(1, -tens))
+    })),
   }
 }
 
@@ -105,11 +101,11 @@ pub fn random_study(seed: u32, section_count: Size, years: Size, most_steps: Siz
       name: "Section {at}",
       height_cm,
       max_height_cm: height_cm + 20 * most_steps + 19 - rng.below(40),
-      failure_curve: [
-        Point { height_cm, probability },
-        Point { height_cm: height_cm + 30, probability: probability * draw(edit rng, 0.1, 0.5) },
-        Point { height_cm: height_cm + 80, probability: probability * draw(edit rng, 0.005, 0.1) },
-      ],
+      failure_curve: curve_of([
+        (height_cm, probability),
+        (height_cm + 30, probability * draw(edit rng, 0.1, 0.5)),
+        (height_cm + 80, probability * draw(edit rng, 0.005, 0.1)),
+      ]),
       cost_per_cm: draw(edit rng, 0.1, 1.0),
       fixed_cost: draw(edit rng, 0.0, 10.0),
       cost_growth_percent_per_cm: draw(edit rng, 0.0, 0.5),

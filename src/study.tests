@@ -1,6 +1,5 @@
 import random
-import ./curve { Point }
-import ./samples { is_about, sample_section, sample_study }
+import ./samples { curve_of, is_about, sample_section, sample_study }
 
 // Returns why the sample study is refused, once a piece of its JSON has been replaced.
 fn refusal(piece: Str, replacement: Str) -> Text {
@@ -142,11 +141,7 @@ fn section_over_curve(edit rng: random.Rng, name: Str, room_cm: Int) -> Section 
     ..sample_section(name),
     height_cm: foot + room_cm,
     max_height_cm: foot + room_cm + 200,
-    failure_curve: [
-      Point { height_cm: foot, probability: first },
-      Point { height_cm: foot + 20, probability: second },
-      Point { height_cm: foot + 100, probability: 0.0001 },
-    ],
+    failure_curve: curve_of([(foot, first), (foot + 20, second), (foot + 100, 0.0001)]),
   }
 }
 
