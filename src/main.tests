@@ -13,52 +13,57 @@ fn rising_sea() -> study.Study {
   }
 }
 
-fn with_tool(scene: fn()) {
-  scenarios.run(main, autostart: false, files: [("ring.json", json.encode(rising_sea()))], scene)
+// Runs the command. `source` is its standard input if an argument is "-", or else study.json.
+fn run_dike(arguments: Str, source: Str) -> CommandResult {
+  (input, file) = if arguments.words().has("-") { (source, "") } else { ("", source) }
+  var outcome: CommandResult? = none
+  scenarios.run(main, autostart: false, files: [("study.json", file)], () => {
+    outcome = run_command(arguments, input)
+  })
+
+  outcome else panic("the scene has run")
+}
+
+fn expect_report(arguments: Str, ring: study.Study, exit_code: u8, stdout: Str) {
+  expect run_dike(arguments, json.encode(ring)) == CommandResult { exit_code, stdout }
 }
 
 test "an acceptable schedule is printed, and the exit code is 0" with scenarios {
   expected = report(rising_sea(), [[0, 0, 0, 1, 1, 1], [0, 0, 0, 1, 1, 1]])
   expect expected.starts_with("Acceptable")
-  with_tool(() => {
-    expect run_command("ring.json") == CommandResult { stdout: expected }
-    expect run_command("-", input: json.encode(rising_sea())) == CommandResult { stdout: expected }
-  })
+  expect run_dike("study.json", json.encode(rising_sea())) == CommandResult { stdout: expected }
+  expect run_dike("-", json.encode(rising_sea())) == CommandResult { stdout: expected }
 }
 
 test "if the limit is out of reach, the best schedule is printed, and the exit code is 1"
     with scenarios {
   flooded = study.Study { ..rising_sea(), sea_rise_cm_per_year: 46.0 }
-  with_tool(() => {
-    outcome = run_command("-", input: json.encode(flooded))
-    expect outcome.exit_code == 1 and outcome.stderr == ""
-    expect outcome.stdout.starts_with("NOT ACCEPTABLE")
-    expect outcome.stdout.contains("in 1 year, first in 2035")
+  outcome = run_dike("-", json.encode(flooded))
+  expect outcome.exit_code == 1 and outcome.stderr == ""
+  expect outcome.stdout.starts_with("NOT ACCEPTABLE")
+  expect outcome.stdout.contains("in 1 year, first in 2035")
 
-    // The first raise can't wait past 2031, and splitting it in two would cost 421 in place of 410.
-    expect outcome.stdout.contains("Cap cm\nNorth    2031        700     700\nSouth    2031")
-  })
+  // The first raise can't wait past 2031, and splitting it in two would cost 421 in place of 410.
+  expect outcome.stdout.contains("Cap cm\nNorth    2031        700     700\nSouth    2031")
 }
 
 test "a study that can't be used prints only the reason, and the exit code is 2" with scenarios {
   huge = study.Study { ..rising_sea(), flood_damage: 1e308 }
-  with_tool(() => {
-    expect run_command("x")
-      == CommandResult { exit_code: 2, stderr: "dike: \"x\": no such file or folder\n" }
-    expect run_command("-", input: `{}`)
-      == CommandResult { exit_code: 2, stderr: "dike: \"first_year\": is needed\n" }
-    expect run_command("-", input: json.encode(huge)) == CommandResult {
-      exit_code: 2,
-      stderr: "dike: the amounts grow too large: check the rates, the years and the caps\n",
-    }
+  expect run_dike("x", json.encode(rising_sea()))
+    == CommandResult { exit_code: 2, stderr: "dike: \"x\": no such file or folder\n" }
+  expect run_dike("-", `{}`)
+    == CommandResult { exit_code: 2, stderr: "dike: \"first_year\": is needed\n" }
+  expect run_dike("-", json.encode(huge)) == CommandResult {
+    exit_code: 2,
+    stderr: "dike: the amounts grow too large: check the rates, the years and the caps\n",
+  }
 
-    expect run_command("").exit_code == 2
-  })
+  expect run_dike("", json.encode(rising_sea())).exit_code == 2
 }
 
 test "a reader that goes away ends the tool with 141" with scenarios {
-  with_tool(() => {
-    process = start_command("ring.json")
+  scenarios.run(main, autostart: false, files: [("study.json", json.encode(rising_sea()))], () => {
+    process = start_command("study.json")
     process.close_output()
     expect process.wait_for_exit(1m) == 141
   })
@@ -102,15 +107,9 @@ fn ring_of(
   }
 }
 
-fn expect_report(ring: study.Study, exit_code: u8, stdout: Str) {
-  with_tool(() => {
-    expect run_command("-", input: json.encode(ring)) == CommandResult { exit_code, stdout }
-  })
-}
-
 test "a dike that's capped exactly at the limit is acceptable" with scenarios {
   ring = ring_of([round_section(650, 650)], 0.00001)
-  expect_report(ring, 0, """
+  expect_report("-", ring, 0, """
     Acceptable: the flood probability is within the limit of 1 in 100,000 in every year.
 
     Cost, discounted to 2030
@@ -139,7 +138,7 @@ test "a dike that's capped exactly at the limit is acceptable" with scenarios {
 
 test "a dike that ends exactly at the limit isn't raised" with scenarios {
   ring = ring_of([round_section(652, 700)], 0.00001, last_year: 2032, sea_rise: 1.0)
-  expect_report(ring, 0, """
+  expect_report("-", ring, 0, """
     Acceptable: the flood probability is within the limit of 1 in 100,000 in every year.
 
     Cost, discounted to 2030
@@ -168,7 +167,7 @@ test "a dike that ends exactly at the limit isn't raised" with scenarios {
 
 test "a raise waits until the year after the dike is exactly at the limit" with scenarios {
   ring = ring_of([round_section(652, 700)], 0.00001, last_year: 2034, sea_rise: 1.0)
-  expect_report(ring, 0, """
+  expect_report("-", ring, 0, """
     Acceptable: the flood probability is within the limit of 1 in 100,000 in every year.
 
     Cost, discounted to 2030
@@ -201,7 +200,7 @@ test "a raise waits until the year after the dike is exactly at the limit" with 
 
 test "a year that's exactly at the limit isn't counted, named or marked" with scenarios {
   ring = ring_of([round_section(652, 652)], 0.00001, last_year: 2033, sea_rise: 1.0)
-  expect_report(ring, 1, """
+  expect_report("-", ring, 1, """
     NOT ACCEPTABLE: the flood probability is over the limit of 1 in 100,000 in 1 year, first in 2033.
     Even at its cap, North is over the limit in 2033.
 
@@ -240,7 +239,7 @@ test "a section that's exactly as safe as the capped one isn't raised" with scen
   }
 
   ring = ring_of([quay, round_section(650, 700)], 0.000001)
-  expect_report(ring, 1, """
+  expect_report("-", ring, 1, """
     NOT ACCEPTABLE: the flood probability is over the limit of 1 in 1,000,000 in 2 years, first in 2030.
     Even at its cap, Quay is over the limit in 2030.
     This calendar leaves North over the limit, first in 2030.
@@ -271,7 +270,7 @@ test "a section that's exactly as safe as the capped one isn't raised" with scen
 
 test "exact odds are printed as they are, whatever the limit is" with scenarios {
   ring = ring_of([round_section(651, 700)], 0.001, last_year: 2032, sea_rise: 1.0)
-  expect_report(ring, 0, """
+  expect_report("-", ring, 0, """
     Acceptable: the flood probability is within the limit of 1 in 1,000 in every year.
 
     Cost, discounted to 2030
@@ -300,7 +299,7 @@ test "exact odds are printed as they are, whatever the limit is" with scenarios 
 
 test "a dike that's capped barely over the limit isn't acceptable" with scenarios {
   ring = ring_of([barely_over(500)], 0.001)
-  expect_report(ring, 1, """
+  expect_report("-", ring, 1, """
     NOT ACCEPTABLE: the flood probability is over the limit of 1 in 1,000 in 2 years, first in 2030.
     Even at its cap, North is over the limit in 2030.
 
@@ -330,7 +329,7 @@ test "a dike that's capped barely over the limit isn't acceptable" with scenario
 
 test "a dike that's barely over the limit is raised" with scenarios {
   ring = ring_of([barely_over(530)], 0.001)
-  expect_report(ring, 0, """
+  expect_report("-", ring, 0, """
     Acceptable: the flood probability is within the limit of 1 in 1,000 in every year.
 
     Cost, discounted to 2030
@@ -392,22 +391,20 @@ fn eight_years(take sections: List<study.Section>) -> study.Study {
 test "raises that conflict are refused by their section's name, with exit code 2" with scenarios {
   hasty = eight_years([north([]), study.Section { ..south([(2031, 20)]), last_raised_year: 2029 }])
   too_high = eight_years([north([(2031, 60), (2035, 60)]), south([])])
-  with_tool(() => {
-    expect run_command("-", input: json.encode(hasty)) == CommandResult {
-      exit_code: 2,
-      stderr: "dike: South: the raises in 2029 and 2031 are closer than the minimum gap of 3 years\n",
-    }
+  expect run_dike("-", json.encode(hasty)) == CommandResult {
+    exit_code: 2,
+    stderr: "dike: South: the raises in 2029 and 2031 are closer than the minimum gap of 3 years\n",
+  }
 
-    expect run_command("-", input: json.encode(too_high)) == CommandResult {
-      exit_code: 2,
-      stderr: "dike: North: the decided raises take it to 650 cm, past its cap of 630 cm\n",
-    }
-  })
+  expect run_dike("-", json.encode(too_high)) == CommandResult {
+    exit_code: 2,
+    stderr: "dike: North: the decided raises take it to 650 cm, past its cap of 630 cm\n",
+  }
 }
 
 test "another section joins a decided raise, and shares its setup" with scenarios {
   ring = eight_years([north([(2031, 40)]), south([])])
-  expect_report(ring, 0, """
+  expect_report("-", ring, 0, """
     Acceptable: the flood probability is within the limit of 1 in 1,000 in every year.
 
     Cost, discounted to 2030
@@ -451,7 +448,7 @@ test "a past raise counts toward the minimum gap" with scenarios {
     study.Section { ..south([]), last_raised_year: 2000 },
   ]
   ring = study.Study { ..eight_years(sections), flood_damage: 60000.0, first_open_year: 2030 }
-  expect_report(ring, 0, """
+  expect_report("-", ring, 0, """
     Acceptable: the flood probability is within the limit of 1 in 1,000 in every year.
 
     Cost, discounted to 2030
@@ -492,7 +489,7 @@ test "a past raise counts toward the minimum gap" with scenarios {
 
 test "no raise comes before the first open year, even to keep the limit" with scenarios {
   ring = study.Study { ..eight_years([north([]), south([])]), first_open_year: 2035 }
-  expect_report(ring, 1, """
+  expect_report("-", ring, 1, """
     NOT ACCEPTABLE: the flood probability is over the limit of 1 in 1,000 in 1 year, first in 2034.
     Even at 530 cm, the most it can be by then, North is over the limit in 2034.
 
@@ -534,7 +531,7 @@ test "no raise comes before the first open year, even to keep the limit" with sc
 test "if no year is open, the analyst's own plan is priced and judged" with scenarios {
   plan = eight_years([north([(2034, 60), (2031, 40)]), south([(2034, 20)])])
   ring = study.Study { ..plan, flood_damage: 60000.0, first_open_year: 2038 }
-  expect_report(ring, 0, """
+  expect_report("-", ring, 0, """
     Acceptable: the flood probability is within the limit of 1 in 1,000 in every year.
 
     Cost, discounted to 2030
@@ -581,7 +578,7 @@ test "room is left for a decided raise, even if that breaks the limit" with scen
     study.Section { ..south([]), max_height_cm: 690 },
   ]
   ring = study.Study { ..eight_years(sections), sea_rise_cm_per_year: 13.0 }
-  expect_report(ring, 1, """
+  expect_report("-", ring, 1, """
     NOT ACCEPTABLE: the flood probability is over the limit of 1 in 1,000 in 4 years, first in 2034.
     Even at 685 cm, with no room for another step, South is over the limit in 2037.
     Even at 550 cm, the most it can be by then, North is over the limit in 2034.
@@ -633,7 +630,7 @@ test "a decided raise isn't enlarged, even with no gap" with scenarios {
     min_years_between_raises: 0,
   }
 
-  expect_report(ring, 0, """
+  expect_report("-", ring, 0, """
     Acceptable: the flood probability is within the limit of 1 in 1,000 in every year.
 
     Cost, discounted to 2030
@@ -713,16 +710,8 @@ fn one_joint_work() -> study.Study {
   ])
 }
 
-// The command can read the study from study.json or from standard input.
-fn expect_printed(command: Str, ring: study.Study, stdout: Str) {
-  source = json.encode(ring)
-  scenarios.run(main, autostart: false, files: [("study.json", source)], () => {
-    expect run_command(command, input: source) == CommandResult { stdout }
-  })
-}
-
 test "--every goes by calendar years, and adds the first and the last" with scenarios {
-  expect_printed("--every 10 study.json", no_works_until(2057), """
+  expect_report("--every 10 study.json", no_works_until(2057), 0, """
     Acceptable: the flood probability is within the limit of 1 in 1,000 in every year.
 
     Cost, discounted to 2033
@@ -751,7 +740,7 @@ test "--every goes by calendar years, and adds the first and the last" with scen
 }
 
 test "--every may follow the study, and shows a work's year and the one before" with scenarios {
-  expect_printed("study.json --every 10", one_joint_work(), """
+  expect_report("study.json --every 10", one_joint_work(), 0, """
     Acceptable: the flood probability is within the limit of 1 in 1,000 in every year.
 
     Cost, discounted to 2030
@@ -792,7 +781,7 @@ test "--every works with standard input, and with works in the first year and th
     steep_section("North", 500, 0.002, cost_per_cm: 0.5, fixed_cost: 12.0),
     steep_section("South", 450, 0.0003, 0.4, 9.0, decided: [(2044, 20), (2052, 20)]),
   ])
-  expect_printed("--every 5 -", ring, """
+  expect_report("--every 5 -", ring, 0, """
     Acceptable: the flood probability is within the limit of 1 in 1,000 in every year.
 
     Cost, discounted to 2031
@@ -838,7 +827,7 @@ test "a year with several reasons for a row has one" with scenarios {
     steep_section("South", 450, 0.00008, decided: [(2041, 40)]),
   ])
   ring = study.Study { ..plan, first_open_year: 2050 }
-  expect_printed("--every 10 study.json", ring, """
+  expect_report("--every 10 study.json", ring, 0, """
     Acceptable: the flood probability is within the limit of 1 in 1,000 in every year.
 
     Cost, discounted to 2031
@@ -875,7 +864,7 @@ test "a year with several reasons for a row has one" with scenarios {
 }
 
 test "--every may be longer than the study" with scenarios {
-  expect_printed("--every 9999 study.json", one_joint_work(), """
+  expect_report("--every 9999 study.json", one_joint_work(), 0, """
     Acceptable: the flood probability is within the limit of 1 in 1,000 in every year.
 
     Cost, discounted to 2030
@@ -908,7 +897,7 @@ test "--every may be longer than the study" with scenarios {
 }
 
 test "--every 1 shows every year" with scenarios {
-  expect_printed("--every 1 study.json", no_works_until(2036), """
+  expect_report("--every 1 study.json", no_works_until(2036), 0, """
     Acceptable: the flood probability is within the limit of 1 in 1,000 in every year.
 
     Cost, discounted to 2033
@@ -939,35 +928,31 @@ test "--every 1 shows every year" with scenarios {
 test "with any --every, a broken limit has its exit code and its marked years" with scenarios {
   // The works come in 2036, so only the limit gives 2034 a row.
   late = study.Study { ..eight_years([north([]), south([])]), first_open_year: 2036 }
-  with_tool(() => {
-    for interval in [1, 10, 9999] {
-      outcome = run_command("- --every {interval}", input: json.encode(late))
-      marked = outcome.stdout.lines().filter(line => line.ends_with("OVER LIMIT"))
-      expect outcome.exit_code == 1 and outcome.stdout.contains("in 2 years, first in 2034.")
-      expect marked.map(line => line[..4]) == ["2034", "2035"]
-    }
-  })
+  for interval in [1, 10, 9999] {
+    outcome = run_dike("- --every {interval}", json.encode(late))
+    marked = outcome.stdout.lines().filter(line => line.ends_with("OVER LIMIT"))
+    expect outcome.exit_code == 1 and outcome.stdout.contains("in 2 years, first in 2034.")
+    expect marked.map(line => line[..4]) == ["2034", "2035"]
+  }
 }
 
 test "a bad or missing N is refused by the option's name, with exit code 2" with scenarios {
-  with_tool(() => {
-    for (command, reason) in [
-      ("--every 0 ring.json", "--every must be 1 to 9999"),
-      ("--every 10000 ring.json", "--every must be 1 to 9999"),
-      ("ring.json --every -10", "--every must be 1 to 9999"),
-      ("--every 2.5 ring.json", "--every has to be an integer"),
-      ("--every ten ring.json", "--every has to be an integer"),
-      ("--every 0 --every 5 ring.json", "--every was given twice"),
-      ("ring.json --every", "--every needs a value after it: N"),
-      ("--every ring.json", "expected both a number after --every and a STUDY"),
-      ("--every -", "expected both a number after --every and a STUDY"),
-    ] {
-      expect run_command(command)
-        == CommandResult { exit_code: 2, stderr: "dike: {reason} (see --help)\n" }
-    }
+  for (command, reason) in [
+    ("--every 0 study.json", "--every must be 1 to 9999"),
+    ("--every 10000 study.json", "--every must be 1 to 9999"),
+    ("study.json --every -10", "--every must be 1 to 9999"),
+    ("--every 2.5 study.json", "--every has to be an integer"),
+    ("--every ten study.json", "--every has to be an integer"),
+    ("--every 0 --every 5 study.json", "--every was given twice"),
+    ("study.json --every", "--every needs a value after it: N"),
+    ("--every study.json", "expected both a number after --every and a STUDY"),
+    ("--every -", "expected both a number after --every and a STUDY"),
+  ] {
+    expect run_dike(command, json.encode(rising_sea()))
+      == CommandResult { exit_code: 2, stderr: "dike: {reason} (see --help)\n" }
+  }
 
-    expect not run_command("").stderr.contains("--every")
-  })
+  expect not run_dike("", json.encode(rising_sea())).stderr.contains("--every")
 }
 
 // The curve is flat from 500 to 520 cm, and the sea rises 2 cm a year.
@@ -1001,17 +986,15 @@ fn polder(take sections: List<study.Section>) -> study.Study {
 }
 
 test "a study is refused if the sea takes a section below a curve that starts flat" with scenarios {
-  with_tool(() => {
-    expect run_command("-", input: json.encode(meadow(500, 2150))) == CommandResult {
-      exit_code: 2,
-      stderr: "dike: Meadow: the failure curve starts flat at 500 cm, and the present height less "
-        + "the sea's rise is below that in 2031: add a lower point to the curve\n",
-    }
-  })
+  expect run_dike("-", json.encode(meadow(500, 2150))) == CommandResult {
+    exit_code: 2,
+    stderr: "dike: Meadow: the failure curve starts flat at 500 cm, and the present height less "
+      + "the sea's rise is below that in 2031: add a lower point to the curve\n",
+  }
 }
 
 test "a section may end exactly at the first point of a curve that starts flat" with scenarios {
-  expect_printed("--every 5 study.json", meadow(520, 2040), """
+  expect_report("--every 5 study.json", meadow(520, 2040), 0, """
     Acceptable: the flood probability is within the limit of 1 in 1,000 in every year.
 
     Cost, discounted to 2030
@@ -1073,46 +1056,43 @@ fn polder_sections(wall_cap_cm: Int, bend_cap_cm: Int, harbor_cap_cm: Int) -> Li
 }
 
 test "the verdict names the sections that the calendar leaves over the limit" with scenarios {
-  with_tool(() => {
-    outcome =
-      run_command("--every 25 -", input: json.encode(polder(polder_sections(1000, 800, 610))))
-    expect outcome.exit_code == 1 and outcome.stdout.count("OVER LIMIT") == 56
-    expect outcome.stdout.starts_with("""
-      NOT ACCEPTABLE: the flood probability is over the limit of 1 in 1,000 in 56 years, first in 2095.
-      Even at its cap, Old harbor is over the limit in 2095.
-      This calendar leaves Sea wall over the limit, first in 2127.
-      This calendar leaves River bend over the limit, first in 2107.
+  outcome = run_dike("--every 25 -", json.encode(polder(polder_sections(1000, 800, 610))))
+  expect outcome.exit_code == 1 and outcome.stdout.count("OVER LIMIT") == 56
+  expect outcome.stdout.starts_with("""
+    NOT ACCEPTABLE: the flood probability is over the limit of 1 in 1,000 in 56 years, first in 2095.
+    Even at its cap, Old harbor is over the limit in 2095.
+    This calendar leaves Sea wall over the limit, first in 2127.
+    This calendar leaves River bend over the limit, first in 2107.
 
-      Cost, discounted to 2030
-      Construction            82.18
-      Expected flood damage  364.78
-      Total                  446.96
-      Joint works save 25.00 in setup.
+    Cost, discounted to 2030
+    Construction            82.18
+    Expected flood damage  364.78
+    Total                  446.96
+    Joint works save 25.00 in setup.
 
-      Construction calendar
-      Year  Work          Raise cm   Height cm   Cost  Year's cost
-      2030  Joint setup                         25.00        82.18
-              Sea wall         +30  720 -> 750  31.85
-              River bend       +50  540 -> 590  25.33
+    Construction calendar
+    Year  Work          Raise cm   Height cm   Cost  Year's cost
+    2030  Joint setup                         25.00        82.18
+            Sea wall         +30  720 -> 750  31.85
+            River bend       +50  540 -> 590  25.33
 
-      Sections that reach their height cap
-      Section     From  Height cm  Cap cm
-      Old harbor  2030        610     610
+    Sections that reach their height cap
+    Section     From  Height cm  Cap cm
+    Old harbor  2030        610     610
 
-      Weakest section
-      Period     Section     Highest risk
-      2030-2032  Sea wall      1 in 6,899
-      2033-2150  Old harbor      1 in 184
+    Weakest section
+    Period     Section     Highest risk
+    2030-2032  Sea wall      1 in 6,899
+    2033-2150  Old harbor      1 in 184
 
-      Yearly risk
-      Year  Flood probability  Expected damage  Weakest
-      2030         1 in 7,187             1.67  Sea wall
-      2050         1 in 3,971             4.32  Old harbor
-      2075         1 in 1,843            14.53  Old harbor
-      2095           1 in 997            38.35  Old harbor  OVER LIMIT
+    Yearly risk
+    Year  Flood probability  Expected damage  Weakest
+    2030         1 in 7,187             1.67  Sea wall
+    2050         1 in 3,971             4.32  Old harbor
+    2075         1 in 1,843            14.53  Old harbor
+    2095           1 in 997            38.35  Old harbor  OVER LIMIT
 
-      """)
-  })
+    """)
 }
 
 test "a section is named again if the calendar leaves it over sooner than its cap would"
@@ -1135,7 +1115,7 @@ test "a section is named again if the calendar leaves it over sooner than its ca
     },
   ]
   ring = ring_of(sections, 0.001, last_year: 2036, sea_rise: 5.0)
-  expect_report(study.Study { ..ring, flood_damage: 1000.0, setup_cost: 10.0 }, 1, """
+  expect_report("-", study.Study { ..ring, flood_damage: 1000.0, setup_cost: 10.0 }, 1, """
     NOT ACCEPTABLE: the flood probability is over the limit of 1 in 1,000 in 6 years, first in 2031.
     Even at its cap, North is over the limit in 2035.
     Even at its cap, Quay is over the limit in 2031.
@@ -1205,7 +1185,7 @@ test "under a long gap, a section doesn't wait for another's work" with scenario
     setup_cost: 0.0,
   }
 
-  expect_printed("--every 50 study.json", ring, """
+  expect_report("--every 50 study.json", ring, 0, """
     Acceptable: the flood probability is within the limit of 1 in 100 in every year.
 
     Cost, discounted to 2030
@@ -1272,7 +1252,7 @@ test "two sections join each other's decided works, in place of a third" with sc
     decided_once("South", 2044, 40, [(500, 0.0014), (540, 0.00014)]),
   ])
 
-  expect_printed("--every 50 study.json", ring, """
+  expect_report("--every 50 study.json", ring, 0, """
     Acceptable: the flood probability is within the limit of 1 in 100 in every year.
 
     Cost, discounted to 2030
@@ -1324,7 +1304,7 @@ test "sections that differ join each other's decided works too" with scenarios {
     discount_rate_percent: 4.0,
   }
 
-  expect_printed("--every 50 study.json", ring, """
+  expect_report("--every 50 study.json", ring, 0, """
     Acceptable: the flood probability is within the limit of 1 in 100 in every year.
 
     Cost, discounted to 2030
@@ -1368,7 +1348,7 @@ test "a section whose centimeters are free is raised no further than helps" with
   var sections = polder_sections(770, 600, 1500)
   sections[2].cost_per_cm = 0.0
   ring = study.Study { ..polder(sections), last_year: 2060, flood_damage: 120000.0 }
-  expect_printed("--every 10 study.json", ring, """
+  expect_report("--every 10 study.json", ring, 0, """
     Acceptable: the flood probability is within the limit of 1 in 1,000 in every year.
 
     Cost, discounted to 2030
