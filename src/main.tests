@@ -1,4 +1,5 @@
-// These tests run the real main on a simulated machine.
+// These tests run the real main on a simulated machine. So do those in cases/, which has a file for
+// each topic.
 import json
 import server/scenarios { CommandResult, run_command, start_command }
 import ./samples { curve_of, decided_section, sample_section, sample_study }
@@ -14,7 +15,7 @@ fn rising_sea() -> study.Study {
 }
 
 // Runs the command. `source` is its standard input if an argument is "-", or else study.json.
-fn run_dike(arguments: Str, source: Str) -> CommandResult {
+pub fn run_dike(arguments: Str, source: Str) -> CommandResult {
   (input, file) = if arguments.words().has("-") { (source, "") } else { ("", source) }
   var outcome: CommandResult? = none
   scenarios.run(main, autostart: false, files: [("study.json", file)], () => {
@@ -24,7 +25,7 @@ fn run_dike(arguments: Str, source: Str) -> CommandResult {
   outcome else panic("the scene has run")
 }
 
-fn expect_report(arguments: Str, ring: study.Study, exit_code: u8, stdout: Str) {
+pub fn expect_report(arguments: Str, ring: study.Study, exit_code: u8, stdout: Str) {
   expect run_dike(arguments, json.encode(ring)) == CommandResult { exit_code, stdout }
 }
 
@@ -69,25 +70,6 @@ test "a reader that goes away ends the tool with 141" with scenarios {
   })
 }
 
-// Fails exactly once in 100,000 years at 650 cm, where rounding makes it a little likelier.
-fn round_section(height_cm: Int, max_height_cm: Int) -> study.Section {
-  study.Section {
-    ..sample_section("North"),
-    height_cm,
-    max_height_cm,
-    failure_curve: curve_of([(500, 0.01), (550, 0.001)]),
-  }
-}
-
-// Stands over a limit of 0.001 by a ten-billionth of it.
-fn barely_over(max_height_cm: Int) -> study.Section {
-  study.Section {
-    ..sample_section("North"),
-    max_height_cm,
-    failure_curve: curve_of([(500, 0.0010000000001), (550, 0.0001)]),
-  }
-}
-
 fn ring_of(
   take sections: List<study.Section>,
   limit: F64,
@@ -105,256 +87,6 @@ fn ring_of(
     min_years_between_raises: 5,
     sections,
   }
-}
-
-test "a dike that's capped exactly at the limit is acceptable" with scenarios {
-  ring = ring_of([round_section(650, 650)], 0.00001)
-  expect_report("-", ring, 0, """
-    Acceptable: the flood probability is within the limit of 1 in 100,000 in every year.
-
-    Cost, discounted to 2030
-    Construction           0.00
-    Expected flood damage  0.20
-    Total                  0.20
-
-    Construction calendar
-    No section is raised.
-
-    Sections that reach their height cap
-    Section  From  Height cm  Cap cm
-    North    2030        650     650
-
-    Weakest section
-    Period     Section  Highest risk
-    2030-2031  North    1 in 100,000
-
-    Yearly risk
-    Year  Flood probability  Expected damage  Weakest
-    2030       1 in 100,000             0.10  North
-    2031       1 in 100,000             0.10  North
-
-    """)
-}
-
-test "a dike that ends exactly at the limit isn't raised" with scenarios {
-  ring = ring_of([round_section(652, 700)], 0.00001, last_year: 2032, sea_rise: 1.0)
-  expect_report("-", ring, 0, """
-    Acceptable: the flood probability is within the limit of 1 in 100,000 in every year.
-
-    Cost, discounted to 2030
-    Construction           0.00
-    Expected flood damage  0.28
-    Total                  0.28
-
-    Construction calendar
-    No section is raised.
-
-    Sections that reach their height cap
-    None.
-
-    Weakest section
-    Period     Section  Highest risk
-    2030-2032  North    1 in 100,000
-
-    Yearly risk
-    Year  Flood probability  Expected damage  Weakest
-    2030       1 in 109,647             0.09  North
-    2031       1 in 104,712             0.10  North
-    2032       1 in 100,000             0.10  North
-
-    """)
-}
-
-test "a raise waits until the year after the dike is exactly at the limit" with scenarios {
-  ring = ring_of([round_section(652, 700)], 0.00001, last_year: 2034, sea_rise: 1.0)
-  expect_report("-", ring, 0, """
-    Acceptable: the flood probability is within the limit of 1 in 100,000 in every year.
-
-    Cost, discounted to 2030
-    Construction           31.11
-    Expected flood damage   0.39
-    Total                  31.51
-
-    Construction calendar
-    Year  Work     Raise cm   Height cm   Cost  Year's cost
-    2033  Setup                          20.00        35.00
-            North       +10  652 -> 662  15.00
-
-    Sections that reach their height cap
-    None.
-
-    Weakest section
-    Period     Section  Highest risk
-    2030-2034  North    1 in 100,000
-
-    Yearly risk
-    Year  Flood probability  Expected damage  Weakest
-    2030       1 in 109,647             0.09  North
-    2031       1 in 104,712             0.10  North
-    2032       1 in 100,000             0.10  North
-    2033       1 in 151,356             0.07  North
-    2034       1 in 144,543             0.07  North
-
-    """)
-}
-
-test "a year that's exactly at the limit isn't counted, named or marked" with scenarios {
-  ring = ring_of([round_section(652, 652)], 0.00001, last_year: 2033, sea_rise: 1.0)
-  expect_report("-", ring, 1, """
-    NOT ACCEPTABLE: the flood probability is over the limit of 1 in 100,000 in 1 year, first in 2033.
-    Even at its cap, North is over the limit in 2033.
-
-    Cost, discounted to 2030
-    Construction           0.00
-    Expected flood damage  0.37
-    Total                  0.37
-
-    Construction calendar
-    No section is raised.
-
-    Sections that reach their height cap
-    Section  From  Height cm  Cap cm
-    North    2030        652     652
-
-    Weakest section
-    Period     Section  Highest risk
-    2030-2033  North     1 in 95,499
-
-    Yearly risk
-    Year  Flood probability  Expected damage  Weakest
-    2030       1 in 109,647             0.09  North
-    2031       1 in 104,712             0.10  North
-    2032       1 in 100,000             0.10  North
-    2033        1 in 95,499             0.10  North    OVER LIMIT
-
-    """)
-}
-
-test "a section that's exactly as safe as the capped one isn't raised" with scenarios {
-  quay = study.Section {
-    ..sample_section("Quay"),
-    height_cm: 400,
-    max_height_cm: 400,
-    failure_curve: curve_of([(400, 0.00001), (450, 0.000001)]),
-  }
-
-  ring = ring_of([quay, round_section(650, 700)], 0.000001)
-  expect_report("-", ring, 1, """
-    NOT ACCEPTABLE: the flood probability is over the limit of 1 in 1,000,000 in 2 years, first in 2030.
-    Even at its cap, Quay is over the limit in 2030.
-    This calendar leaves North over the limit, first in 2030.
-
-    Cost, discounted to 2030
-    Construction           0.00
-    Expected flood damage  0.20
-    Total                  0.20
-
-    Construction calendar
-    No section is raised.
-
-    Sections that reach their height cap
-    Section  From  Height cm  Cap cm
-    Quay     2030        400     400
-
-    Weakest section
-    Period     Section  Highest risk
-    2030-2031  Quay     1 in 100,000
-
-    Yearly risk
-    Year  Flood probability  Expected damage  Weakest
-    2030       1 in 100,000             0.10  Quay     OVER LIMIT
-    2031       1 in 100,000             0.10  Quay     OVER LIMIT
-
-    """)
-}
-
-test "exact odds are printed as they are, whatever the limit is" with scenarios {
-  ring = ring_of([round_section(651, 700)], 0.001, last_year: 2032, sea_rise: 1.0)
-  expect_report("-", ring, 0, """
-    Acceptable: the flood probability is within the limit of 1 in 1,000 in every year.
-
-    Cost, discounted to 2030
-    Construction           0.00
-    Expected flood damage  0.29
-    Total                  0.29
-
-    Construction calendar
-    No section is raised.
-
-    Sections that reach their height cap
-    None.
-
-    Weakest section
-    Period     Section  Highest risk
-    2030-2032  North     1 in 95,499
-
-    Yearly risk
-    Year  Flood probability  Expected damage  Weakest
-    2030       1 in 104,712             0.10  North
-    2031       1 in 100,000             0.10  North
-    2032        1 in 95,499             0.10  North
-
-    """)
-}
-
-test "a dike that's capped barely over the limit isn't acceptable" with scenarios {
-  ring = ring_of([barely_over(500)], 0.001)
-  expect_report("-", ring, 1, """
-    NOT ACCEPTABLE: the flood probability is over the limit of 1 in 1,000 in 2 years, first in 2030.
-    Even at its cap, North is over the limit in 2030.
-
-    Cost, discounted to 2030
-    Construction            0.00
-    Expected flood damage  19.62
-    Total                  19.62
-
-    Construction calendar
-    No section is raised.
-
-    Sections that reach their height cap
-    Section  From  Height cm  Cap cm
-    North    2030        500     500
-
-    Weakest section
-    Period     Section  Highest risk
-    2030-2031  North        1 in 999
-
-    Yearly risk
-    Year  Flood probability  Expected damage  Weakest
-    2030           1 in 999            10.00  North    OVER LIMIT
-    2031           1 in 999            10.00  North    OVER LIMIT
-
-    """)
-}
-
-test "a dike that's barely over the limit is raised" with scenarios {
-  ring = ring_of([barely_over(530)], 0.001)
-  expect_report("-", ring, 0, """
-    Acceptable: the flood probability is within the limit of 1 in 1,000 in every year.
-
-    Cost, discounted to 2030
-    Construction           35.00
-    Expected flood damage  12.38
-    Total                  47.38
-
-    Construction calendar
-    Year  Work     Raise cm   Height cm   Cost  Year's cost
-    2030  Setup                          20.00        35.00
-            North       +10  500 -> 510  15.00
-
-    Sections that reach their height cap
-    None.
-
-    Weakest section
-    Period     Section  Highest risk
-    2030-2031  North      1 in 1,584
-
-    Yearly risk
-    Year  Flood probability  Expected damage  Weakest
-    2030         1 in 1,584             6.31  North
-    2031         1 in 1,584             6.31  North
-
-    """)
 }
 
 // Fails once in 1,000 years at `limit_cm`, and ten times as often a meter lower.
