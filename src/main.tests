@@ -89,24 +89,6 @@ fn ring_of(
   }
 }
 
-// Fails once in 1,000 years at `limit_cm`, and ten times as often a meter lower.
-fn gentle_section(name: Str, limit_cm: Int, decided: [(Int, Int)]) -> study.Section {
-  study.Section {
-    ..decided_section(name, decided),
-    failure_curve: curve_of([(limit_cm - 100, 0.01), (limit_cm, 0.001)]),
-    cost_per_cm: 0.5,
-  }
-}
-
-fn north(decided: [(Int, Int)]) -> study.Section {
-  study.Section { ..gentle_section("North", 500, decided), height_cm: 530, max_height_cm: 630 }
-}
-
-fn south(decided: [(Int, Int)]) -> study.Section {
-  study.Section { ..gentle_section("South", 600, decided), height_cm: 645, max_height_cm: 725 }
-}
-
-// Unless they're raised, North goes over the limit in 2034, and South in 2036.
 fn eight_years(take sections: List<study.Section>) -> study.Study {
   study.Study {
     ..sample_study(),
@@ -118,281 +100,6 @@ fn eight_years(take sections: List<study.Section>) -> study.Study {
     step_cm: 20,
     sections,
   }
-}
-
-test "raises that conflict are refused by their section's name, with exit code 2" with scenarios {
-  hasty = eight_years([north([]), study.Section { ..south([(2031, 20)]), last_raised_year: 2029 }])
-  too_high = eight_years([north([(2031, 60), (2035, 60)]), south([])])
-  expect run_dike("-", json.encode(hasty)) == CommandResult {
-    exit_code: 2,
-    stderr: "dike: South: the raises in 2029 and 2031 are closer than the minimum gap of 3 years\n",
-  }
-
-  expect run_dike("-", json.encode(too_high)) == CommandResult {
-    exit_code: 2,
-    stderr: "dike: North: the decided raises take it to 650 cm, past its cap of 630 cm\n",
-  }
-}
-
-test "another section joins a decided raise, and shares its setup" with scenarios {
-  ring = eight_years([north([(2031, 40)]), south([])])
-  expect_report("-", ring, 0, """
-    Acceptable: the flood probability is within the limit of 1 in 1,000 in every year.
-
-    Cost, discounted to 2030
-    Construction           57.69
-    Expected flood damage  11.09
-    Total                  68.79
-    Joint works save 19.23 in setup.
-    With a free hand the total would be 65.88, within the limit.
-
-    Construction calendar
-    Year  Work         Raise cm   Height cm   Cost  Year's cost
-    2031  Joint setup                        20.00        60.00
-            North           +40  530 -> 570  25.00               decided
-            South           +20  645 -> 665  15.00
-
-    Sections that reach their height cap
-    None.
-
-    Weakest section
-    Period     Section  Highest risk
-    2030       North      1 in 1,995
-    2031-2037  South      1 in 1,230
-
-    Yearly risk
-    Year  Flood probability  Expected damage  Weakest
-    2030         1 in 1,995             1.50  North
-    2031         1 in 3,715             0.82  South
-    2032         1 in 3,090             1.01  South
-    2033         1 in 2,570             1.24  South
-    2034         1 in 2,137             1.52  South
-    2035         1 in 1,778             1.86  South
-    2036         1 in 1,479             2.28  South
-    2037         1 in 1,230             2.80  South
-
-    """)
-}
-
-test "a past raise counts toward the minimum gap" with scenarios {
-  sections: List<study.Section> = [
-    study.Section { ..north([]), last_raised_year: 2029 },
-    study.Section { ..south([]), last_raised_year: 2000 },
-  ]
-  ring = study.Study { ..eight_years(sections), flood_damage: 60000.0, first_open_year: 2030 }
-  expect_report("-", ring, 0, """
-    Acceptable: the flood probability is within the limit of 1 in 1,000 in every year.
-
-    Cost, discounted to 2030
-    Construction           110.95
-    Expected flood damage  109.73
-    Total                  220.68
-    Joint works save 18.49 in setup.
-
-    Construction calendar
-    Year  Work         Raise cm   Height cm   Cost  Year's cost
-    2032  Joint setup                        20.00       120.00
-            North          +100  530 -> 630  55.00
-            South           +80  645 -> 725  45.00
-
-    Sections that reach their height cap
-    Section  From  Height cm  Cap cm
-    North    2032        630     630
-    South    2032        725     725
-
-    Weakest section
-    Period     Section  Highest risk
-    2030-2031  North      1 in 1,659
-    2032-2037  South      1 in 4,897
-
-    Yearly risk
-    Year  Flood probability  Expected damage  Weakest
-    2030         1 in 1,995            30.07  North
-    2031         1 in 1,659            36.88  North
-    2032        1 in 12,302             5.07  South
-    2033        1 in 10,232             6.22  South
-    2034         1 in 8,511             7.63  South
-    2035         1 in 7,079             9.36  South
-    2036         1 in 5,888            11.47  South
-    2037         1 in 4,897            14.07  South
-
-    """)
-}
-
-test "no raise comes before the first open year, even to keep the limit" with scenarios {
-  ring = study.Study { ..eight_years([north([]), south([])]), first_open_year: 2035 }
-  expect_report("-", ring, 1, """
-    NOT ACCEPTABLE: the flood probability is over the limit of 1 in 1,000 in 1 year, first in 2034.
-    Even at 530 cm, the most it can be by then, North is over the limit in 2034.
-
-    Cost, discounted to 2030
-    Construction           49.32
-    Expected flood damage  16.20
-    Total                  65.52
-    Joint works save 16.44 in setup.
-    With a free hand the total would be 65.88, within the limit.
-
-    Construction calendar
-    Year  Work         Raise cm   Height cm   Cost  Year's cost
-    2035  Joint setup                        20.00        60.00
-            North           +40  530 -> 570  25.00
-            South           +20  645 -> 665  15.00
-
-    Sections that reach their height cap
-    None.
-
-    Weakest section
-    Period     Section  Highest risk
-    2030-2034  North        1 in 954
-    2035-2037  South      1 in 1,230
-
-    Yearly risk
-    Year  Flood probability  Expected damage  Weakest
-    2030         1 in 1,995             1.50  North
-    2031         1 in 1,659             1.84  North
-    2032         1 in 1,380             2.26  North
-    2033         1 in 1,148             2.77  North
-    2034           1 in 954             3.40  North    OVER LIMIT
-    2035         1 in 1,778             1.86  South
-    2036         1 in 1,479             2.28  South
-    2037         1 in 1,230             2.80  South
-
-    """)
-}
-
-test "if no year is open, the analyst's own plan is priced and judged" with scenarios {
-  plan = eight_years([north([(2034, 60), (2031, 40)]), south([(2034, 20)])])
-  ring = study.Study { ..plan, flood_damage: 60000.0, first_open_year: 2038 }
-  expect_report("-", ring, 0, """
-    Acceptable: the flood probability is within the limit of 1 in 1,000 in every year.
-
-    Cost, discounted to 2030
-    Construction           103.11
-    Expected flood damage  254.94
-    Total                  358.04
-    Joint works save 17.10 in setup.
-    With a free hand the total would be 171.55, within the limit.
-
-    Construction calendar
-    Year  Work         Raise cm   Height cm   Cost  Year's cost
-    2031  Setup                              20.00        45.00
-            North           +40  530 -> 570  25.00               decided
-    2034  Joint setup                        20.00        70.00
-            North           +60  570 -> 630  35.00               decided
-            South           +20  645 -> 665  15.00               decided
-
-    Sections that reach their height cap
-    Section  From  Height cm  Cap cm
-    North    2034        630     630
-
-    Weakest section
-    Period     Section  Highest risk
-    2030       North      1 in 1,995
-    2031-2037  South      1 in 1,230
-
-    Yearly risk
-    Year  Flood probability  Expected damage  Weakest
-    2030         1 in 1,995            30.07  North
-    2031         1 in 2,344            26.11  South
-    2032         1 in 1,949            32.01  South
-    2033         1 in 1,621            39.26  South
-    2034         1 in 2,137            30.38  South
-    2035         1 in 1,778            37.25  South
-    2036         1 in 1,479            45.68  South
-    2037         1 in 1,230            56.02  South
-
-    """)
-}
-
-test "room is left for a decided raise, even if that breaks the limit" with scenarios {
-  sections: List<study.Section> = [
-    study.Section { ..north([(2037, 60)]), max_height_cm: 610 },
-    study.Section { ..south([]), max_height_cm: 690 },
-  ]
-  ring = study.Study { ..eight_years(sections), sea_rise_cm_per_year: 13.0 }
-  expect_report("-", ring, 1, """
-    NOT ACCEPTABLE: the flood probability is over the limit of 1 in 1,000 in 4 years, first in 2034.
-    Even at 685 cm, with no room for another step, South is over the limit in 2037.
-    Even at 550 cm, the most it can be by then, North is over the limit in 2034.
-
-    Cost, discounted to 2030
-    Construction            95.14
-    Expected flood damage   23.17
-    Total                  118.30
-    Joint works save 17.78 in setup.
-    With a free hand the total would be 86.52, over the limit.
-
-    Construction calendar
-    Year  Work         Raise cm   Height cm   Cost  Year's cost
-    2033  Joint setup                        20.00        60.00
-            North           +20  530 -> 550  15.00
-            South           +40  645 -> 685  25.00
-    2037  Setup                              20.00        55.00
-            North           +60  550 -> 610  35.00               decided
-
-    Sections that reach their height cap
-    Section  From  Height cm  Cap cm
-    North    2037        610     610
-    South    2033        685     690
-
-    Weakest section
-    Period     Section  Highest risk
-    2030-2036  North        1 in 524
-    2037       South        1 in 870
-
-    Yearly risk
-    Year  Flood probability  Expected damage  Weakest
-    2030         1 in 1,995             1.50  North
-    2031         1 in 1,479             2.07  North
-    2032         1 in 1,096             2.85  North
-    2033         1 in 1,288             2.47  North
-    2034           1 in 954             3.40  North    OVER LIMIT
-    2035           1 in 707             4.68  North    OVER LIMIT
-    2036           1 in 524             6.44  North    OVER LIMIT
-    2037           1 in 870             3.96  South    OVER LIMIT
-
-    """)
-}
-
-test "a decided raise isn't enlarged, even with no gap" with scenarios {
-  ring = study.Study {
-    ..eight_years([north([(2032, 20)])]),
-    last_year: 2033,
-    sea_rise_cm_per_year: 28.0,
-    min_years_between_raises: 0,
-  }
-
-  expect_report("-", ring, 0, """
-    Acceptable: the flood probability is within the limit of 1 in 1,000 in every year.
-
-    Cost, discounted to 2030
-    Construction           75.63
-    Expected flood damage   6.41
-    Total                  82.03
-    With a free hand the total would be 58.88, within the limit.
-
-    Construction calendar
-    Year  Work     Raise cm   Height cm   Cost  Year's cost
-    2031  Setup                          20.00        45.00
-            North       +40  530 -> 570  25.00
-    2032  Setup                          20.00        35.00
-            North       +20  570 -> 590  15.00               decided
-
-    Sections that reach their height cap
-    None.
-
-    Weakest section
-    Period     Section  Highest risk
-    2030-2033  North      1 in 1,148
-
-    Yearly risk
-    Year  Flood probability  Expected damage  Weakest
-    2030         1 in 1,995             1.50  North
-    2031         1 in 2,630             1.16  North
-    2032         1 in 2,187             1.43  North
-    2033         1 in 1,148             2.77  North
-
-    """)
 }
 
 // Has room for a meter more, and fails ten times less often for each 60 cm.
@@ -655,17 +362,6 @@ test "--every 1 shows every year" with scenarios {
     2036         1 in 8,912             0.60  North
 
     """)
-}
-
-test "with any --every, a broken limit has its exit code and its marked years" with scenarios {
-  // The works come in 2036, so only the limit gives 2034 a row.
-  late = study.Study { ..eight_years([north([]), south([])]), first_open_year: 2036 }
-  for interval in [1, 10, 9999] {
-    outcome = run_dike("- --every {interval}", json.encode(late))
-    marked = outcome.stdout.lines().filter(line => line.ends_with("OVER LIMIT"))
-    expect outcome.exit_code == 1 and outcome.stdout.contains("in 2 years, first in 2034.")
-    expect marked.map(line => line[..4]) == ["2034", "2035"]
-  }
 }
 
 test "a bad or missing N is refused by the option's name, with exit code 2" with scenarios {

@@ -7,6 +7,11 @@ pub fn curve_of(points: [(Int, F64)]) -> Curve {
   points.map(((height_cm, probability)) => Point { height_cm, probability })
 }
 
+// Each raise is a calendar year and its centimeters.
+pub fn raises_of(raises: [(Int, Int)]) -> List<DecidedRaise> {
+  raises.map(((year, raise_cm)) => DecidedRaise { year, raise_cm })
+}
+
 // A section at 500 cm that fails once in 1,000 years, and ten times less often for each 50 cm more.
 pub fn sample_section(name: Str) -> Section {
   Section {
@@ -19,10 +24,9 @@ pub fn sample_section(name: Str) -> Section {
   }
 }
 
-// The same, with decided raises, each a year and its centimeters.
+// The same, with decided raises.
 pub fn decided_section(name: Str, raises: [(Int, Int)]) -> Section {
-  decided_raises = raises.map(((year, raise_cm)) => DecidedRaise { year, raise_cm })
-  Section { ..sample_section(name), decided_raises }
+  Section { ..sample_section(name), decided_raises: raises_of(raises) }
 }
 
 // Two sample sections for six years, in a world where nothing changes.
