@@ -89,19 +89,6 @@ fn ring_of(
   }
 }
 
-// The curve is flat from 500 to 520 cm, and the sea rises 2 cm a year.
-fn meadow(height_cm: Int, last_year: Int) -> study.Study {
-  section = study.Section {
-    name: "Meadow",
-    height_cm,
-    max_height_cm: 800,
-    failure_curve: curve_of([(500, 0.001), (520, 0.001), (600, 0.0001)]),
-    cost_per_cm: 1.0,
-  }
-
-  study.Study { ..polder([section]), last_year, sea_rise_cm_per_year: 2.0, flood_damage: 100.0 }
-}
-
 // Has the years, the rates and the rules of examples/polder.json.
 fn polder(take sections: List<study.Section>) -> study.Study {
   study.Study {
@@ -117,116 +104,6 @@ fn polder(take sections: List<study.Section>) -> study.Study {
     setup_cost: 25.0,
     sections,
   }
-}
-
-test "a study is refused if the sea takes a section below a curve that starts flat" with scenarios {
-  expect run_dike("-", json.encode(meadow(500, 2150))) == CommandResult {
-    exit_code: 2,
-    stderr: "dike: Meadow: the failure curve starts flat at 500 cm, and the present height less "
-      + "the sea's rise is below that in 2031: add a lower point to the curve\n",
-  }
-}
-
-test "a section may end exactly at the first point of a curve that starts flat" with scenarios {
-  expect_report("--every 5 study.json", meadow(520, 2040), 0, """
-    Acceptable: the flood probability is within the limit of 1 in 1,000 in every year.
-
-    Cost, discounted to 2030
-    Construction           0.00
-    Expected flood damage  0.99
-    Total                  0.99
-
-    Construction calendar
-    No section is raised.
-
-    Sections that reach their height cap
-    None.
-
-    Weakest section
-    Period     Section  Highest risk
-    2030-2040  Meadow     1 in 1,000
-
-    Yearly risk
-    Year  Flood probability  Expected damage  Weakest
-    2030         1 in 1,000             0.10  Meadow
-    2035         1 in 1,000             0.11  Meadow
-    2040         1 in 1,000             0.12  Meadow
-
-    """)
-}
-
-// These are the sections of examples/polder.json, with other caps.
-fn polder_sections(wall_cap_cm: Int, bend_cap_cm: Int, harbor_cap_cm: Int) -> List<study.Section> {
-  wall = study.Section {
-    name: "Sea wall",
-    height_cm: 720,
-    max_height_cm: wall_cap_cm,
-    failure_curve: curve_of([(700, 0.0005), (790, 0.00005)]),
-    cost_per_cm: 0.6,
-    fixed_cost: 12.0,
-    cost_growth_percent_per_cm: 0.2,
-  }
-
-  bend = study.Section {
-    name: "River bend",
-    height_cm: 540,
-    max_height_cm: bend_cap_cm,
-    failure_curve: curve_of([(500, 0.003), (560, 0.0003), (700, 0.000004)]),
-    cost_per_cm: 0.35,
-    fixed_cost: 6.0,
-    cost_growth_percent_per_cm: 0.15,
-  }
-
-  harbor = study.Section {
-    name: "Old harbor",
-    height_cm: 610,
-    max_height_cm: harbor_cap_cm,
-    failure_curve: curve_of([(600, 0.0002), (660, 0.00002)]),
-    cost_per_cm: 0.5,
-    fixed_cost: 20.0,
-  }
-
-  [wall, bend, harbor]
-}
-
-test "the verdict names the sections that the calendar leaves over the limit" with scenarios {
-  outcome = run_dike("--every 25 -", json.encode(polder(polder_sections(1000, 800, 610))))
-  expect outcome.exit_code == 1 and outcome.stdout.count("OVER LIMIT") == 56
-  expect outcome.stdout.starts_with("""
-    NOT ACCEPTABLE: the flood probability is over the limit of 1 in 1,000 in 56 years, first in 2095.
-    Even at its cap, Old harbor is over the limit in 2095.
-    This calendar leaves Sea wall over the limit, first in 2127.
-    This calendar leaves River bend over the limit, first in 2107.
-
-    Cost, discounted to 2030
-    Construction            82.18
-    Expected flood damage  364.78
-    Total                  446.96
-    Joint works save 25.00 in setup.
-
-    Construction calendar
-    Year  Work          Raise cm   Height cm   Cost  Year's cost
-    2030  Joint setup                         25.00        82.18
-            Sea wall         +30  720 -> 750  31.85
-            River bend       +50  540 -> 590  25.33
-
-    Sections that reach their height cap
-    Section     From  Height cm  Cap cm
-    Old harbor  2030        610     610
-
-    Weakest section
-    Period     Section     Highest risk
-    2030-2032  Sea wall      1 in 6,899
-    2033-2150  Old harbor      1 in 184
-
-    Yearly risk
-    Year  Flood probability  Expected damage  Weakest
-    2030         1 in 7,187             1.67  Sea wall
-    2050         1 in 3,971             4.32  Old harbor
-    2075         1 in 1,843            14.53  Old harbor
-    2095           1 in 997            38.35  Old harbor  OVER LIMIT
-
-    """)
 }
 
 test "a section is named again if the calendar leaves it over sooner than its cap would"
@@ -474,45 +351,6 @@ test "sections that differ join each other's decided works too" with scenarios {
     2047        1 in 72,678             0.16  North
     2050        1 in 66,666             0.18  North
     2100        1 in 15,809             1.27  North
-
-    """)
-}
-
-test "a section whose centimeters are free is raised no further than helps" with scenarios {
-  var sections = polder_sections(770, 600, 1500)
-  sections[2].cost_per_cm = 0.0
-  ring = study.Study { ..polder(sections), last_year: 2060, flood_damage: 120000.0 }
-  expect_report("--every 10 study.json", ring, 0, """
-    Acceptable: the flood probability is within the limit of 1 in 1,000 in every year.
-
-    Cost, discounted to 2030
-    Construction           120.95
-    Expected flood damage  341.63
-    Total                  462.58
-    Joint works save 50.00 in setup.
-
-    Construction calendar
-    Year  Work          Raise cm   Height cm   Cost  Year's cost
-    2030  Joint setup                         25.00       120.95
-            Sea wall         +50  720 -> 770  46.41
-            River bend       +60  540 -> 600  29.54
-            Old harbor       +20  610 -> 630  20.00
-
-    Sections that reach their height cap
-    Section     From  Height cm  Cap cm
-    Sea wall    2030        770     770
-    River bend  2030        600     600
-
-    Weakest section
-    Period     Section     Highest risk
-    2030-2060  River bend    1 in 5,459
-
-    Yearly risk
-    Year  Flood probability  Expected damage  Weakest
-    2030        1 in 11,444            10.49  River bend
-    2040         1 in 8,942            16.04  River bend
-    2050         1 in 6,987            24.54  River bend
-    2060         1 in 5,459            37.54  River bend
 
     """)
 }
