@@ -4,10 +4,10 @@
 import cli
 import io
 import system
+import ./reading { read_study }
 import ./report { Interval, report }
 import ./risk { is_acceptable, keeps_limit }
 import ./search { best_schedule }
-import ./study
 
 // Plans when and how much to raise each section of a ring dike, for the least construction cost
 // plus expected flood damage. Exits with 1 if the schedule breaks the flood probability limit.
@@ -60,7 +60,7 @@ fn main() -> u8 {
   // Apart from --help, those codes come only after a report of the study that was read is printed.
   claim if result <= 1 and cli.report never called {
     any report(reported, _, _) returned text {
-      io.printed() == text.bytes and any study.read(_) returned given { identical(given, reported) }
+      io.printed() == text.bytes and any read_study(_) returned given { identical(given, reported) }
     }
   }
 
@@ -73,7 +73,7 @@ fn main() -> u8 {
     return stop(:bad_input, "{e}")
   }
 
-  ring = study.read(source) catch problem {
+  study = read_study(source) catch problem {
     return match problem {
       :malformed(e) => stop(:bad_input, "{e}")
       :bad_raises(section, reason) => stop(:bad_input, "{section}: {reason}")
@@ -87,10 +87,10 @@ fn main() -> u8 {
     }
   }
 
-  schedule = best_schedule(ring)
-  io.with_stdout(add => add(report(ring, schedule, options.interval))) catch e {
+  schedule = best_schedule(study)
+  io.with_stdout(add => add(report(study, schedule, options.interval))) catch e {
     return stop(:lost_output, "the report is incomplete: {e.text()}")
   }
 
-  if is_acceptable(ring, schedule) { Exit.acceptable.code } else { Exit.not_acceptable.code }
+  if is_acceptable(study, schedule) { Exit.acceptable.code } else { Exit.not_acceptable.code }
 }

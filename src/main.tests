@@ -4,10 +4,11 @@
 import json
 import server/scenarios { CommandResult, run_command, start_command }
 import ./samples { sample_study }
+import ./study { Study }
 
 // The sea rises so fast that both sections need one step in the fourth year.
-fn rising_sea() -> study.Study {
-  study.Study {
+fn rising_sea() -> Study {
+  Study {
     ..sample_study(),
     sea_rise_cm_per_year: 10.0,
     discount_rate_percent: 5.0,
@@ -26,8 +27,8 @@ pub fn run_dike(arguments: Str, source: Str) -> CommandResult {
   outcome else panic("the scene has run")
 }
 
-pub fn expect_report(arguments: Str, ring: study.Study, exit_code: u8, stdout: Str) {
-  expect run_dike(arguments, json.encode(ring)) == CommandResult { exit_code, stdout }
+pub fn expect_report(arguments: Str, study: Study, exit_code: u8, stdout: Str) {
+  expect run_dike(arguments, json.encode(study)) == CommandResult { exit_code, stdout }
 }
 
 test "an acceptable schedule is printed, and the exit code is 0" with scenarios {
@@ -39,7 +40,7 @@ test "an acceptable schedule is printed, and the exit code is 0" with scenarios 
 
 test "if the limit is out of reach, the best schedule is printed, and the exit code is 1"
     with scenarios {
-  flooded = study.Study { ..rising_sea(), sea_rise_cm_per_year: 46.0 }
+  flooded = Study { ..rising_sea(), sea_rise_cm_per_year: 46.0 }
   outcome = run_dike("-", json.encode(flooded))
   expect outcome.exit_code == 1 and outcome.stderr == ""
   expect outcome.stdout.starts_with("NOT ACCEPTABLE")
@@ -50,7 +51,7 @@ test "if the limit is out of reach, the best schedule is printed, and the exit c
 }
 
 test "a study that can't be used prints only the reason, and the exit code is 2" with scenarios {
-  huge = study.Study { ..rising_sea(), flood_damage: 1e308 }
+  huge = Study { ..rising_sea(), flood_damage: 1e308 }
   expect run_dike("x", json.encode(rising_sea()))
     == CommandResult { exit_code: 2, stderr: "dike: \"x\": no such file or folder\n" }
   expect run_dike("-", `{}`)
