@@ -73,19 +73,7 @@ fn main() -> u8 {
     return stop(:bad_input, "{e}")
   }
 
-  study = read_study(source) catch problem {
-    return match problem {
-      :malformed(e) => stop(:bad_input, "{e}")
-      :bad_raises(section, reason) => stop(:bad_input, "{section}: {reason}")
-      :amounts_too_large =>
-        stop(:bad_input, "the amounts grow too large: check the rates, the years and the caps")
-      :flat_start(section, first_cm, year) => stop(
-        :bad_input,
-        "{section}: the failure curve starts flat at {first_cm} cm, and the present height less "
-          + "the sea's rise is below that in {year}: add a lower point to the curve",
-      )
-    }
-  }
+  study = read_study(source) catch refusal { return stop(:bad_input, refusal.message()) }
 
   schedule = best_schedule(study)
   io.with_stdout(add => add(report(study, schedule, options.interval))) catch e {

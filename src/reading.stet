@@ -4,11 +4,12 @@ import json
 import ./conflict { conflict_in, has_no_conflict }
 import ./study { CalendarYear, Section, Study }
 
-pub type BadStudy =
-  | malformed(json.Error)
-  | bad_raises(section: Text, reason: Text)
-  | amounts_too_large
-  | flat_start(section: Text, first_cm: Int, year: Int)
+// Why a study is refused, in words for the analyst, and the section to name, if there is one.
+pub type BadStudy { section: Text? = none, reason: Text }
+
+pub fn BadStudy.message(self) -> Text {
+  if @section is some(name) { "{name}: {@reason}" } else { @reason }
+}
 
 // The section is below a curve that starts flat, where no sea could make it any weaker, and yet it
 // isn't sure to fail. The thousandth of a centimeter is for rounding.
@@ -28,21 +29,22 @@ pub fn read_study(source: [u8]) -> Study {
   }
 
   study = json.decode_strict<Study>(source, accepts_non_finite: false) catch e {
-    if owner_of_raises(source, e.path) is some(name) { fail BadStudy.bad_raises(name, "{e}") }
-    fail BadStudy.malformed(e)
+    fail BadStudy { section: owner_of_raises(source, e.path), reason: "{e}" }
   }
 
   for section in study.sections {
     if conflict_in(study, section) is some(reason) {
-      fail BadStudy.bad_raises(section.name, reason)
+      fail BadStudy { section: section.name, reason }
     }
   }
 
-  if not cost_ceiling(study).is_finite() { fail BadStudy.amounts_too_large }
+  if not cost_ceiling(study).is_finite() {
+    fail BadStudy { reason: "the amounts grow too large: check the rates, the years and the caps" }
+  }
+
   for section in study.sections {
     if year_below_flat_start(study, section) is some(year) {
-      first_cm = section.failure_curve[0].height_cm
-      fail BadStudy.flat_start(section.name, first_cm, study.first_year + year)
+      fail flat_start(section, study.first_year + year)
     }
   }
 
@@ -72,6 +74,13 @@ fn cost_ceiling(study: Study) -> F64 {
   }
 
   ceiling
+}
+
+fn flat_start(section: Section, calendar_year: Int) -> BadStudy {
+  first_cm = section.failure_curve[0].height_cm
+  reason = "the failure curve starts flat at {first_cm} cm, and the present height less "
+    + "the sea's rise is below that in {calendar_year}: add a lower point to the curve"
+  BadStudy { section: section.name, reason }
 }
 
 // Returns the first year in which a section's present height, less the sea's rise, is below a curve

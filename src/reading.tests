@@ -9,15 +9,7 @@ fn refusal(piece: Str, replacement: Str) -> Text {
 }
 
 fn refusal_of(source: Str) -> Text {
-  _ = read_study(source) catch problem {
-    return match problem {
-      :malformed(e) => "{e}"
-      :bad_raises(section, reason) => "{section}: {reason}"
-      :amounts_too_large => "too large"
-      :flat_start(section, _, _) => "{section}: needs a lower point"
-    }
-  }
-
+  _ = read_study(source) catch problem { return problem.message() }
   "accepted"
 }
 
@@ -60,17 +52,19 @@ test "a mistake in a section is refused, with its place" {
     == `"sections[0].failure_curve": needs at least two points`
 }
 
+const too_large = "the amounts grow too large: check the rates, the years and the caps"
+
 test "amounts that would overflow are refused" {
-  expect refusal(`growth_percent":0`, `growth_percent":1e100`) == "too large"
-  expect refusal(`percent_per_cm":0`, `percent_per_cm":1e6`) == "too large"
-  expect refusal(`"flood_damage":1000`, `"flood_damage":1e308`) == "too large"
+  expect refusal(`growth_percent":0`, `growth_percent":1e100`) == too_large
+  expect refusal(`percent_per_cm":0`, `percent_per_cm":1e6`) == too_large
+  expect refusal(`"flood_damage":1000`, `"flood_damage":1e308`) == too_large
 }
 
 // One setup fits in a float here, but the three that a joint work of all four would save don't.
 test "a study is refused if the setup that joint works save could overflow" {
   sections = ["North", "East", "South", "West"].map(name => sample_section(name))
   study = Study { ..sample_study(), last_year: 2030, setup_cost: 8e307, sections }
-  expect read_study(json.encode(study)) fails :amounts_too_large
+  expect refusal_of(json.encode(study)) == too_large
 }
 
 test "a name of just a zero-width space is blank" {
