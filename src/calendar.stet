@@ -1,4 +1,5 @@
-// The works that a schedule calls for, what they cost, and which sections they take to the cap.
+// The works that a schedule calls for, what they cost, and which sections they take to the cap. A
+// work is one year's raises, and the calendar is all of them.
 import ./schedule { Schedule, is_buildable, is_raised_in, rises_in, steps_before }
 import ./study { DecidedRaise, Study }
 
@@ -133,11 +134,11 @@ pub fn works_by_year(calendar: [Raise]) -> List<[Raise]> {
   proved require is_in_order(calendar)
 
   // Every raise is in just one work.
-  claim result.flat_map(works => works) == calendar
+  claim result.flat_map(work => work) == calendar
 
   // Raises share a setup only if they're in the same year, and no year has two setups.
-  claim every works in result {
-    works.size > 0 and every raise in works { raise.year == works[0].year }
+  claim every work in result {
+    work.size > 0 and every raise in work { raise.year == work[0].year }
   }
 
   claim every later in 0..result.size {
@@ -152,10 +153,10 @@ pub fn Raise.cost(self, study: Study) -> F64 {
   study.sections[@section].raise_cost(@from_cm, @to_cm)
 }
 
-// Returns the cost of one year's raises, which share the setup cost, before discounting.
-pub fn works_cost(study: Study, works: [Raise]) -> F64 {
+// Returns the cost of a work, whose raises share the setup cost, before discounting.
+pub fn work_cost(study: Study, work: [Raise]) -> F64 {
   var total: F64 = study.setup_cost
-  for raise in works { total += raise.cost(study) }
+  for raise in work { total += raise.cost(study) }
   total
 }
 
@@ -166,10 +167,10 @@ pub fn construction(study: Study, calendar: [Raise]) -> Construction {
   proved require is_in_order(calendar)
 
   var cost = 0.0, setup_saved = 0.0
-  for works in works_by_year(calendar) {
-    discount = study.discount(works[0].year)
-    cost += works_cost(study, works) * discount
-    setup_saved += study.setup_cost * discount * F64(works.size - 1)
+  for work in works_by_year(calendar) {
+    discount = study.discount(work[0].year)
+    cost += work_cost(study, work) * discount
+    setup_saved += study.setup_cost * discount * F64(work.size - 1)
   }
 
   Construction { cost, setup_saved }

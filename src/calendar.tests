@@ -43,7 +43,7 @@ test "a section that starts at its cap counts" {
 test "a year's raises are one work, whichever section was raised first" {
   study = Study { ..sample_study(), min_years_between_raises: 2 }
   calendar = raises(study, [[0, 0, 1, 1, 2, 2], [1, 1, 2, 2, 2, 3]])
-  expect works_by_year(calendar).map(works => works.map(raise => (raise.year, raise.section)))
+  expect works_by_year(calendar).map(work => work.map(raise => (raise.year, raise.section)))
     == [[(0, 1)], [(2, 0), (2, 1)], [(4, 0)], [(5, 1)]]
   expect construction(study, calendar)
     == Construction { cost: 4.0 * 20.0 + 5.0 * 55.0, setup_saved: 20.0 }

@@ -24,7 +24,7 @@ pub fn cheapest_climb(tables: Tables, schedule: Schedule, ladder: Ladder) -> Sch
 
 // Gives one section its best track for what the others do, which has to be safe enough.
 pub fn replanned(tables: Tables, schedule: Schedule, at: Size) -> Schedule {
-  cheapest_climb(tables, schedule, Ladder.of_section(at, tables.sections[at].top))
+  cheapest_climb(tables, schedule, Ladder.of_section(tables, at))
     else panic("the top rung is safe enough")
 }
 
@@ -39,7 +39,7 @@ pub fn replanned_outside(
 ) -> Schedule? {
   var around = surroundings(tables, schedule, [at])
   around.setup[first..last + 1].fill(F64.infinity())
-  ladder = Ladder.of_section(at, tables.sections[at].top)
+  ladder = Ladder.of_section(tables, at)
   climb_amid(tables, schedule, ladder, tables.study.min_years_between_raises, around)
 }
 

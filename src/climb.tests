@@ -2,17 +2,17 @@ import ./model { every_track, model_cost }
 import ./samples { is_about, random_study, sample_section, sample_study }
 import ./schedule { check_schedule }
 import ./study { Section, Study }
-import ./tables { highest_schedule }
+import ./tables { starting_schedule }
 
 fn climb_first_section(study: Study, schedule: Schedule) -> Schedule? {
   tables = Tables(study)
-  cheapest_climb(tables, schedule, Ladder.of_section(0, tables.sections[0].top))
+  cheapest_climb(tables, schedule, Ladder.of_section(tables, 0))
 }
 
 test "one section's climb is the cheapest of all its tracks" (seed: u32, pick: u16) {
   study = random_study(seed, 2, 6, 4)
-  top = Tables(study).sections[1].top
-  others = every_track(study, study.sections[1]).filter(track => track[5] <= top)
+  worth_trying = Tables(study).sections[1].worth_trying
+  others = every_track(study, study.sections[1]).filter(track => track[5] <= worth_trying)
   other = others[Int(pick) % others.size]
   var least = F64.infinity()
   for track in every_track(study, study.sections[0]) {
@@ -71,9 +71,9 @@ test "a group's climb can be built, and beats every other way up its ladder" (
 ) {
   study = random_study(seed, 3, 4, 2)
   tables = Tables(study)
-  top = tables.sections[1].top
-  others = every_track(study, study.sections[1]).filter(track => track[3] <= top)
-  var schedule = highest_schedule(study)
+  worth_trying = tables.sections[1].worth_trying
+  others = every_track(study, study.sections[1]).filter(track => track[3] <= worth_trying)
+  var schedule = starting_schedule(study)
   schedule[1] = others[Int(pick) % others.size]
   ladder = Ladder.through(tables, [2, 0], schedule)
 

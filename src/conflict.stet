@@ -60,8 +60,8 @@ pub fn conflict_in(study: Study, section: Section) -> Text? {
   "the decided raises take it to {final_cm} cm, past its cap of {section.max_height_cm} cm"
 }
 
-fn too_close(study: Study, year: Int, other: Int) -> Text {
-  if year == other { return "two raises are in the same year, {year}" }
-  "the raises in {min(year, other)} and {max(year, other)} are closer than "
+fn too_close(study: Study, calendar_year: Int, other: Int) -> Text {
+  if calendar_year == other { return "two raises are in the same year, {calendar_year}" }
+  "the raises in {min(calendar_year, other)} and {max(calendar_year, other)} are closer than "
     + "the minimum gap of {study.min_years_between_raises} years"
 }

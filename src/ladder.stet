@@ -10,14 +10,15 @@ const group_rungs = 300
 // on a later rung, so any way up the ladder only ever raises sections.
 pub data Ladder { members: List<Size>, rungs: List<List<Size>> }
 
-// Returns the ladder with every height of one section.
-pub fn Ladder.of_section(at: Size, top: Size) -> Ladder {
-  Ladder { members: [at], rungs: List.filled_by(top + 1, steps => [steps]) }
+// Returns the ladder with every height of one section that's worth trying.
+pub fn Ladder.of_section(tables: Tables, at: Size) -> Ladder {
+  heights = tables.sections[at].worth_trying + 1
+  Ladder { members: [at], rungs: List.filled_by(heights, steps => [steps]) }
 }
 
 // Returns that ladder without some numbers of added steps. Every climb starts at 0, so that stays.
-pub fn Ladder.skipping(at: Size, top: Size, skipped: [Int]) -> Ladder {
-  var ladder = Ladder.of_section(at, top)
+pub fn Ladder.skipping(tables: Tables, at: Size, skipped: [Int]) -> Ladder {
+  var ladder = Ladder.of_section(tables, at)
   ladder.rungs.retain(rung => rung[0] == 0 or not skipped.has(rung[0]))
   ladder
 }
@@ -25,17 +26,17 @@ pub fn Ladder.skipping(at: Size, top: Size, skipped: [Int]) -> Ladder {
 // Returns the ladder that always raises whichever member is the weakest in `year`. A move along it
 // is a joint work that brings the whole group up to one level of safety.
 pub fn Ladder.weakest_first(tables: Tables, members: [Size], year: Size) -> Ladder {
-  tops: List<Size> = members.map(at => tables.sections[at].top)
+  top_rung: List<Size> = members.map(at => tables.sections[at].worth_trying)
   var ladder = Ladder { members: copy members, rungs: [List.filled(members.size, 0)] }
-  ladder.extend_to(tables, tops, year, tops.sum() / group_rungs + 1)
+  ladder.extend_to(tables, top_rung, year, top_rung.sum() / group_rungs + 1)
   ladder
 }
 
 // Returns a ladder like that, which also has a rung for every state that the schedule takes the
 // group through. A climb can then keep some works as they are, and move, split or merge the others.
 pub fn Ladder.through(tables: Tables, members: [Size], schedule: Schedule) -> Ladder {
-  tops: List<Size> = members.map(at => tables.sections[at].top)
-  stride = tops.sum() / group_rungs + 1
+  top_rung: List<Size> = members.map(at => tables.sections[at].worth_trying)
+  stride = top_rung.sum() / group_rungs + 1
   last_year = tables.study.year_count() - 1
   var ladder = Ladder { members: copy members, rungs: [List.filled(members.size, 0)] }
   for year in 0..=last_year {
@@ -43,7 +44,7 @@ pub fn Ladder.through(tables: Tables, members: [Size], schedule: Schedule) -> La
     ladder.extend_to(tables, goal, year, stride)
   }
 
-  ladder.extend_to(tables, tops, last_year, stride)
+  ladder.extend_to(tables, top_rung, last_year, stride)
   ladder
 }
 

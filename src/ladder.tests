@@ -29,6 +29,6 @@ test "a ladder through a schedule has a rung for each of its states" {
 }
 
 test "a ladder can skip any rung but the first" {
-  expect Ladder.skipping(0, 4, [3, 2]).rungs == [[0], [1], [4]]
-  expect Ladder.skipping(0, 2, [0, 1]).rungs == [[0], [2]]
+  expect Ladder.skipping(Tables(uneven_ring()), 0, [3, 2]).rungs == [[0], [1], [4]]
+  expect Ladder.skipping(Tables(uneven_ring()), 1, [0, 1]).rungs == [[0], [2]]
 }

@@ -5,9 +5,9 @@ import ./schedule { Schedule }
 import ./study { Study }
 
 pub type Cause =
-  | low_cap(top_cm: Int)     // The analyst has to change the cap or the step.
-  | held_back(most_cm: Int)  // The cap would do, but the section can't get high enough in time.
-  | left_low                 // It could be higher, but that wouldn't make the ring any safer.
+  | low_cap(last_step_cm: Int)  // The analyst has to change the cap or the step.
+  | held_back(most_cm: Int)     // The cap would do, but the section can't get high enough in time.
+  | left_low                    // It could be higher, but that wouldn't make the ring any safer.
 
 pub data Overrun { section: Size, year: Size, cause: Cause }
 
@@ -45,10 +45,10 @@ pub fn overruns(study: Study, schedule: Schedule) -> List<Overrun> {
 
 fn low_cap(study: Study, at: Size) -> Overrun? {
   section = study.sections[at]
-  top_cm = study.height_after(section, study.steps_to_cap(section))
+  last_step_cm = study.height_after(section, study.steps_to_cap(section))
   for year in 0..study.year_count() {
     if is_over(probability_at_cap(study, section, year), study.max_flood_probability) {
-      return Overrun { section: at, year, cause: :low_cap(top_cm) }
+      return Overrun { section: at, year, cause: :low_cap(last_step_cm) }
     }
   }
 

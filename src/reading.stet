@@ -63,14 +63,14 @@ fn owner_of_raises(source: [u8], path: Str) -> Text? {
 // No schedule costs more than a flood and a raise from bottom to cap in every year, with or without
 // discounting. While that's finite, so is every sum that the program works out.
 fn cost_ceiling(study: Study) -> F64 {
-  var works = 0.0, ceiling = 0.0
+  var dearest_work = 0.0, ceiling = 0.0
   for section in study.sections {
     // Each section counts a setup, since the report also adds up those that joint works save.
-    works += study.setup_cost + section.raise_cost(section.height_cm, section.max_height_cm)
+    dearest_work += study.setup_cost + section.raise_cost(section.height_cm, section.max_height_cm)
   }
 
   for year in 0..study.year_count() {
-    ceiling += (works + study.damage_in(year)) * (1.0 + study.discount(year))
+    ceiling += (dearest_work + study.damage_in(year)) * (1.0 + study.discount(year))
   }
 
   ceiling

@@ -2,7 +2,7 @@
 import unicode
 import ./calendar {
   Raise, capped_sections, capped_since, construction, final_height, is_in_order, raises,
-  works_by_year, works_cost,
+  works_by_year, work_cost,
 }
 import ./conflict { has_no_conflict }
 import ./curve { Probability }
@@ -36,11 +36,11 @@ fn findings(study: Study, schedule: Schedule, risks: [YearRisk]) -> Text {
   proved require has_no_conflict(study), is_buildable(study, schedule)
 
   verdict = if is_acceptable(study, schedule) { "Acceptable" } else { "NOT ACCEPTABLE" }
-  works = raises(study, schedule)
+  calendar = raises(study, schedule)
   parts = [
     limit_part(study, schedule, risks),
-    cost_part(study, works, risks) + free_hand_line(study, schedule),
-    calendar_part(study, works),
+    cost_part(study, calendar, risks) + free_hand_line(study, schedule),
+    calendar_part(study, calendar),
     cap_part(study, schedule),
     weakest_part(study, risks),
   ]
@@ -60,8 +60,8 @@ fn overrun_line(study: Study, overrun: Overrun) -> Text {
   section = study.sections[overrun.section]
   year = study.first_year + overrun.year
   height: Text = match overrun.cause {
-    :low_cap(top_cm) if top_cm == section.max_height_cm => "its cap"
-    :low_cap(top_cm) => "{top_cm} cm, with no room for another step"
+    :low_cap(last_step_cm) if last_step_cm == section.max_height_cm => "its cap"
+    :low_cap(last_step_cm) => "{last_step_cm} cm, with no room for another step"
     :held_back(most_cm) => "{most_cm} cm, the most it can be by then"
     :left_low => return "This calendar leaves {section.name} over the limit, first in {year}.\n"
   }
@@ -69,10 +69,10 @@ fn overrun_line(study: Study, overrun: Overrun) -> Text {
   "Even at {height}, {section.name} is over the limit in {year}.\n"
 }
 
-fn cost_part(study: Study, works: [Raise], risks: [YearRisk]) -> Text {
-  proved require is_in_order(works)
+fn cost_part(study: Study, calendar: [Raise], risks: [YearRisk]) -> Text {
+  proved require is_in_order(calendar)
 
-  built = construction(study, works)
+  built = construction(study, calendar)
   damage = total_expected_damage(study, risks)
   rows: List<List<Text>> = [
     ["Construction", money(built.cost)],
@@ -96,22 +96,22 @@ fn free_hand_line(study: Study, schedule: Schedule) -> Text {
   "With a free hand the total would be {money(free.total)}, {side} the limit.\n"
 }
 
-fn calendar_part(study: Study, all_works: [Raise]) -> Text {
-  proved require is_in_order(all_works)
+fn calendar_part(study: Study, calendar: [Raise]) -> Text {
+  proved require is_in_order(calendar)
 
   title = "Construction calendar\n"
-  if all_works.is_empty() { return title + "No section is raised.\n" }
+  if calendar.is_empty() { return title + "No section is raised.\n" }
   var rows: List<List<Text>> = [["Year", "Work", "Raise cm", "Height cm", "Cost", "Year's cost"]]
-  for works in works_by_year(all_works) {
+  for work in works_by_year(calendar) {
     rows.push([
-      "{study.first_year + works[0].year}",
-      if works.size == 1 { "Setup" } else { "Joint setup" },
+      "{study.first_year + work[0].year}",
+      if work.size == 1 { "Setup" } else { "Joint setup" },
       "",
       "",
       money(study.setup_cost),
-      money(works_cost(study, works)),
+      money(work_cost(study, work)),
     ])
-    for raise in works {
+    for raise in work {
       section = study.sections[raise.section]
       var row: List<Text> = [
         "",

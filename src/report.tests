@@ -252,13 +252,13 @@ test "the verdict counts the years over the limit, and names each cap that's too
       year => model_exceeds(model_probability(study, section, steps, year), limit)
     ) else continue
     short_cm = (section.max_height_cm - section.height_cm) % 20
-    top = if short_cm == 0 {
+    height = if short_cm == 0 {
       "its cap"
     } else {
       "{section.max_height_cm - short_cm} cm, with no room for another step"
     }
 
-    expected += "\nEven at {top}, {section.name} is over the limit in {2030 + first}."
+    expected += "\nEven at {height}, {section.name} is over the limit in {2030 + first}."
   }
 
   expected += left_over_lines(study, schedule, expected)
@@ -423,10 +423,10 @@ test "a study in round numbers gets the schedule and the verdict that whole numb
   (tenfold, tens) = (10 + 10 * rng.below(10), 2 + rng.below(6))
   (needed, sea_rise) = (10 * tenfold * tens, [0, 2, 4, 5, 10][rng.below(5)])
   starts = List.filled_by(3, _ => needed - 10 * rng.below(3))
-  tops = starts.map(start => start + 10 + 10 * rng.below(5))
+  caps = starts.map(start => start + 10 + 10 * rng.below(5))
   sections = List.filled_by(3, at => {
     section = section_of_strength(edit rng, "S{at}", starts[at] / 10, tenfold)
-    Section { ..section, max_height_cm: section.height_cm + (tops[at] - starts[at]) / 10 }
+    Section { ..section, max_height_cm: section.height_cm + (caps[at] - starts[at]) / 10 }
   })
 
   study = Study {
@@ -436,17 +436,17 @@ test "a study in round numbers gets the schedule and the verdict that whole numb
 
   schedule = best_schedule(study)
   text = report(study, schedule)
-  lowest_top = tops.min() else panic("no sections")
+  lowest_cap = caps.min() else panic("no sections")
   needs = List.filled_by(6, year => needed + sea_rise * year)
-  expect text.starts_with("Acceptable") == (lowest_top >= needs[5])
+  expect text.starts_with("Acceptable") == (lowest_cap >= needs[5])
   for at, start in starts {
-    expect schedule[at] == needs.map(need => max(min(need, lowest_top) - start, 0).ceil_div(10))
+    expect schedule[at] == needs.map(need => max(min(need, lowest_cap) - start, 0).ceil_div(10))
     named = text.cut_text("Even at its cap, S{at} is over the limit in ").1?.first_bytes(4).to_int()
-    expect named == needs.find_where(need => need > tops[at]).map(year => 2030 + year)
+    expect named == needs.find_where(need => need > caps[at]).map(year => 2030 + year)
   }
 
   for year, row in rows_under(text, "Yearly risk")[1..] {
-    expect row.has("OVER LIMIT") == (needs[year] > lowest_top)
+    expect row.has("OVER LIMIT") == (needs[year] > lowest_cap)
     if [0, 1, 2].map(at => starts[at] + 10 * schedule[at][year]).min() == needs[year] {
       expect row[1] == "1 in {Int(10).pow(tens).with_commas()}"
     }

@@ -11,7 +11,7 @@ import ./schedule {
   Schedule, check_schedule, check_track, is_buildable, is_raised_in, steps_before,
 }
 import ./study { Study }
-import ./tables { Tables, highest_schedule }
+import ./tables { Tables, starting_schedule }
 import ./trim { has_no_needless_step, trimmed }
 
 // A smaller share of the cost than this may be only rounding.
@@ -50,15 +50,15 @@ pub fn best_schedule(study: Study) -> Schedule {
   }
 
   tables = Tables(study)
-  start = highest_schedule(study)
-  highest = Search { tables, cost: tables.cost(start), best: start }
-  var search = copy highest
+  start = starting_schedule(study)
+  at_start = Search { tables, cost: tables.cost(start), best: start }
+  var search = copy at_start
 
   // Which section is the weakest changes as the sea rises, and a search seldom gets far from its
   // first ladder. So start from the order of weakness in several years.
   for attempt in 0..attempts {
     year = (study.year_count() - 1) * attempt / (attempts - 1)
-    var trial = copy highest
+    var trial = copy at_start
     trial.try_ladder(Ladder.weakest_first(tables, trial.whole_ring(), year))
     trial.settle()
     search.consider(trial.best)
@@ -192,7 +192,7 @@ fn Search.resize_work(edit self, year: Size) {
     var resized = copy @best
     for at, section in @tables.sections {
       added = section.added(@best[at], year)
-      ladder = Ladder.skipping(at, section.top, [added, added + side])
+      ladder = Ladder.skipping(@tables, at, [added, added + side])
       resized = cheapest_climb(@tables, resized, ladder) else continue
     }
 

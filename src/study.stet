@@ -1,5 +1,6 @@
 // What the analyst enters: the ring's sections, the outlook for sea and economy, and the rules for
-// building. In the code, a year is counted from 0, which is the study's first year.
+// building. In the code, a `year` is counted from 0, which is the study's first year, and one such
+// as 2030 is a `calendar_year`. The years that the analyst enters are all of the type CalendarYear.
 import json { Json }
 import unicode
 import ./curve { Centimeters, Curve, Probability, PositiveProbability, probability_at }
@@ -67,8 +68,8 @@ pub fn Study.year_count(self) -> Size {
 }
 
 // Says whether one section can't be raised in both of these years.
-pub fn Study.are_too_close(self, year: Int, other: Int) -> Bool {
-  (year - other).abs() < max(@min_years_between_raises, 1)
+pub fn Study.are_too_close(self, calendar_year: Int, other: Int) -> Bool {
+  (calendar_year - other).abs() < max(@min_years_between_raises, 1)
 }
 
 pub fn Study.is_decided(self, section: Section, year: Size) -> Bool {

@@ -10,7 +10,7 @@ pub data SectionTable {
   decided: Track,
   is_open: List<Bool>,           // by year
   turns: List<Size>,             // the years in which it opens or closes
-  top: Size,                     // the most added steps that are worth trying
+  worth_trying: Size,            // the most added steps that are worth trying
   probability: List<List<F64>>,  // by added steps, and then by year
   added_factor: List<F64>,       // the cost factor of the added steps alone, by their number
   decided_factor: List<F64>,     // that of the decided steps alone, by year
@@ -40,18 +40,20 @@ pub fn Tables.new(study: Study) -> Tables {
   }
 }
 
-// Returns the schedule that raises every section at its first chance, as high as could be
-// worthwhile.
-pub fn highest_schedule(study: Study) -> Schedule {
+// Returns the schedule that the search starts from. It raises every section at its first chance, by
+// all the steps that are worth trying, which may be far fewer than `tallest_schedule` has.
+pub fn starting_schedule(study: Study) -> Schedule {
   proved require has_no_conflict(study)
   claim is_buildable(study, result)
   claim is_safe_enough(study, result)
 
   allowed = allowed_probabilities(study)
-  study.sections.map(section => earliest_track(study, section, top_steps(study, section, allowed)))
+  study.sections.map(
+    section => earliest_track(study, section, steps_worth_trying(study, section, allowed))
+  )
 }
 
-fn top_steps(study: Study, section: Section, allowed: [F64]) -> Size {
+fn steps_worth_trying(study: Study, section: Section, allowed: [F64]) -> Size {
   require allowed.size == study.year_count()
   claim result <= spare_steps(study, section)
   claim result == spare_steps(study, section) or every year in 0..study.year_count() {
@@ -73,14 +75,14 @@ fn section_table(study: Study, section: Section, allowed: [F64]) -> SectionTable
   decided = earliest_track(study, section, 0)
   open = List.filled_by(years, year => is_open(study, section, year))
   later_years: List<Size> = List.filled_by(years - 1, year => year + 1)
-  top = top_steps(study, section, allowed)
+  worth_trying = steps_worth_trying(study, section, allowed)
   SectionTable {
     turns: later_years.filter(year => open[year] != open[year - 1]),
-    top,
-    probability: List.filled_by(top + 1, added => {
+    worth_trying,
+    probability: List.filled_by(worth_trying + 1, added => {
       List.filled_by(years, year => study.probability_after(section, decided[year] + added, year))
     }),
-    added_factor: List.filled_by(top + 1, added => {
+    added_factor: List.filled_by(worth_trying + 1, added => {
       section.cost_factor(study.height_after(section, added))
     }),
     decided_factor: decided.map(steps => section.cost_factor(study.height_after(section, steps))),
@@ -134,17 +136,17 @@ pub fn Tables.damage(self, year: Size, probability: F64) -> F64 {
 pub fn Tables.cost(self, schedule: Schedule) -> F64 {
   var total = 0.0
   for year, discount in @discount {
-    var works = 0.0, setup = 0.0, probability = 0.0
+    var raising = 0.0, setup = 0.0, probability = 0.0
     for at, track in schedule {
       added = @sections[at].added(track, year)
       probability = max(probability, @sections[at].probability[added][year])
       if is_raised_in(track, year) {
-        works += @raise_cost(at, track[year] - steps_before(track, year), added, year)
+        raising += @raise_cost(at, track[year] - steps_before(track, year), added, year)
         setup = @study.setup_cost
       }
     }
 
-    total += (works + setup) * discount + @damage(year, probability)
+    total += (raising + setup) * discount + @damage(year, probability)
   }
 
   total

@@ -8,8 +8,8 @@ test "a schedule's cost matches the model's" (seed: u32, north_pick: u16, south_
   var schedule: Schedule = []
   for at, pick in [north_pick, south_pick] {
     section = tables.sections[at]
-    tracks =
-      every_track(study, study.sections[at]).filter(track => section.added(track, 4) <= section.top)
+    tracks = every_track(study, study.sections[at])
+      .filter(track => section.added(track, 4) <= section.worth_trying)
     schedule.push(tracks[Int(pick) % tracks.size])
   }
 
@@ -27,10 +27,10 @@ test "heights that can't pay are left out, however high the cap is" {
   study = Study { ..sample_study(), flood_damage: 1e6, sections: [uncapped] }
 
   // A step costs 50. Six years' damage is 60 after two steps, and 6 after three.
-  expect Tables(study).sections[0].top == 3
+  expect Tables(study).sections[0].worth_trying == 3
 }
 
 test "heights that the limit needs are kept, even if they don't pay" {
   study = Study { ..sample_study(), flood_damage: 0.0, max_flood_probability: 0.00002 }
-  expect Tables(study).sections[0].top == 2
+  expect Tables(study).sections[0].worth_trying == 2
 }

@@ -2,12 +2,12 @@ import ./model { model_cost, model_exceeds, model_needless, model_weakest }
 import ./samples {
   curve_of, decided_section, random_study, sample_section, sample_study, with_decisions, with_ties,
 }
-import ./tables { highest_schedule }
+import ./tables { starting_schedule }
 
 test "trimming leaves no needless step, and no risk or total higher" (seed: u32) {
   blank = with_ties(random_study(seed, 3, 10, 8), seed)
   for study in [blank, with_decisions(blank, seed)] {
-    high = highest_schedule(study)
+    high = starting_schedule(study)
     lean = trimmed(study, high)
     expect model_needless(study, lean) == []
     expect not model_exceeds(model_cost(study, lean), model_cost(study, high))
