@@ -1,8 +1,8 @@
 // The sections that the verdict names as over the limit, each with a year and the cause.
 import ./reach { tallest_track }
-import ./risk { is_over, is_within, probability_at_cap, section_probability }
+import ./risk { is_over, is_within, section_probability }
 import ./schedule { Schedule }
-import ./study { Study }
+import ./study { Section, Study }
 
 pub type Cause =
   | low_cap(last_step_cm: Int)  // The analyst has to change the cap or the step.
@@ -45,26 +45,20 @@ pub fn overruns(study: Study, schedule: Schedule) -> List<Overrun> {
 
 fn low_cap(study: Study, at: Size) -> Overrun? {
   section = study.sections[at]
-  last_step_cm = study.height_after(section, study.steps_to_cap(section))
-  for year in 0..study.year_count() {
-    if is_over(probability_at_cap(study, section, year), study.max_flood_probability) {
-      return Overrun { section: at, year, cause: :low_cap(last_step_cm) }
-    }
-  }
-
-  none
+  cap = study.steps_to_cap(section)
+  first = try first_year_where(study, year => is_too_low(study, section, cap, year))
+  Overrun { section: at, year: first, cause: :low_cap(study.height_after(section, cap)) }
 }
 
 fn held_back(study: Study, at: Size) -> Overrun? {
-  (section, limit) = (study.sections[at], study.max_flood_probability)
-  for year, steps in tallest_track(study, section) {
-    if is_over(study.probability_after(section, steps, year), limit)
-        and not is_over(probability_at_cap(study, section, year), limit) {
-      return Overrun { section: at, year, cause: :held_back(study.height_after(section, steps)) }
-    }
-  }
+  section = study.sections[at]
+  (tallest, cap) = (tallest_track(study, section), study.steps_to_cap(section))
+  first = try first_year_where(study, year => {
+    is_too_low(study, section, tallest[year], year) and not is_too_low(study, section, cap, year)
+  })
 
-  none
+  most_cm = study.height_after(section, tallest[first])
+  Overrun { section: at, year: first, cause: :held_back(most_cm) }
 }
 
 fn first_year_over(study: Study, schedule: Schedule, at: Size) -> Size? {
@@ -72,10 +66,17 @@ fn first_year_over(study: Study, schedule: Schedule, at: Size) -> Size? {
     is_first_year_over(study, schedule, at, year) == (result == year)
   }
 
+  first_year_where(study, year => is_too_low(study, study.sections[at], schedule[at][year], year))
+}
+
+// Says whether a section that's `steps` above its present height is over the limit in a year.
+fn is_too_low(study: Study, section: Section, steps: Size, year: Size) -> Bool {
+  is_over(study.probability_after(section, steps, year), study.max_flood_probability)
+}
+
+fn first_year_where(study: Study, holds: fn(Size) -> Bool) -> Size? {
   for year in 0..study.year_count() {
-    if is_over(section_probability(study, schedule, at, year), study.max_flood_probability) {
-      return year
-    }
+    if holds(year) { return year }
   }
 
   none

@@ -154,10 +154,6 @@ pub fn allowed_probability(study: Study, tallest: Schedule, year: Size) -> Proba
   if is_over(reachable, limit) { reachable } else { limit }
 }
 
-pub fn probability_at_cap(study: Study, section: Section, year: Size) -> Probability {
-  study.probability_after(section, study.steps_to_cap(section), year)
-}
-
 // No section is safer below the most that it can be than at it. Between two points of a curve that
 // rests on how `pow` rounds, which the prover can't follow, so it's tested.
 pub spec fn tallest_is_safest(study: Study) -> Bool {

@@ -81,7 +81,7 @@ test "on any curve and in any sea, each step leaves a section at least as safe" 
       for year in 0..6 {
         by_steps = List.filled_by(21, steps => study.probability_after(section, steps, year))
         for steps in 1..=20 { expect by_steps[steps] <= by_steps[steps - 1] }
-        expect probability_at_cap(study, section, year) == by_steps[20]
+        expect study.probability_after(section, study.steps_to_cap(section), year) == by_steps[20]
       }
     }
   }
