@@ -4,6 +4,12 @@ import ./ladder { Ladder }
 import ./schedule { Schedule, Track, is_raised_in }
 import ./tables { Tables }
 
+// When a group may go up its ladder. With any of these, a section is only raised in its open years.
+pub type Timing =
+  | with_gap                          // Its works are at least the minimum gap apart.
+  | outside(first: Size, last: Size)  // They are, and none is from `first` through `last`.
+  | without_gap                       // They needn't be, so a section may be raised too often.
+
 // What the sections outside the group contribute in each year.
 data Surroundings {
   probability: List<F64>,
@@ -18,44 +24,15 @@ data Outlook {
 
 // Returns the schedule with the members' tracks replaced by their cheapest climb, or none if every
 // climb has a year that's riskier than allowed.
-pub fn cheapest_climb(tables: Tables, schedule: Schedule, ladder: Ladder) -> Schedule? {
-  climb_with_gap(tables, schedule, ladder, tables.study.min_years_between_raises)
-}
-
-// Gives one section its best track for what the others do, which has to be safe enough.
-pub fn replanned(tables: Tables, schedule: Schedule, at: Size) -> Schedule {
-  cheapest_climb(tables, schedule, Ladder.of_section(tables, at))
-    else panic("the top rung is safe enough")
-}
-
-// Gives one section its best track that adds no raise from `first` through `last`, if one is safe
-// enough.
-pub fn replanned_outside(
-  tables: Tables,
-  schedule: Schedule,
-  at: Size,
-  first: Size,
-  last: Size,
-) -> Schedule? {
-  var around = surroundings(tables, schedule, [at])
-  around.setup[first..last + 1].fill(F64.infinity())
-  ladder = Ladder.of_section(tables, at)
-  climb_amid(tables, schedule, ladder, tables.study.min_years_between_raises, around)
-}
-
-// Returns the cheapest climb whose moves are at least `gap` years apart.
-pub fn climb_with_gap(tables: Tables, schedule: Schedule, ladder: Ladder, gap: Int) -> Schedule? {
-  climb_amid(tables, schedule, ladder, gap, surroundings(tables, schedule, ladder.members))
-}
-
-fn climb_amid(
+pub fn cheapest_climb(
   tables: Tables,
   schedule: Schedule,
   ladder: Ladder,
-  gap: Int,
-  around: Surroundings,
+  timing: Timing = :with_gap,
 ) -> Schedule? {
   years = tables.study.year_count()
+  gap = if timing is :without_gap { 1 } else { tables.study.min_years_between_raises }
+  around = surroundings(tables, schedule, ladder.members)
   bounds = stretch_bounds(tables, ladder.members)
 
   // A rung's outlook depends only on the higher rungs, so work down from the top.
@@ -72,6 +49,10 @@ fn climb_amid(
     }
 
     for year, setup in around.setup { building[year] += setup }
+
+    // A barred year costs infinity to build in, so the climb never chooses it.
+    if timing is :outside(first, last) { building[first..last + 1].fill(F64.infinity()) }
+
     var standing = rung_damage(tables, ladder, rung, around)
     add_decided_costs(edit standing, tables, ladder, rung)
     (outlook, from_start) = outlook_of(tables, standing, building, gap)

@@ -1,6 +1,6 @@
 // Improves a schedule until none of its moves helps. The moves only propose schedules, and
 // `Search.consider` checks them, so the rules hold whatever a move does.
-import ./climb { cheapest_climb, climb_with_gap, replanned, replanned_outside }
+import ./climb { cheapest_climb }
 import ./conflict { has_no_conflict }
 import ./ladder { Ladder }
 import ./reach { tallest_schedule }
@@ -160,7 +160,8 @@ fn Search.move_work(edit self, year: Size) {
   for (first, last) in [(year - min(gap, year), year), (year, year + min(gap, years_left))] {
     var moved = copy @best
     for at in @added_in(year) {
-      moved = replanned_outside(@tables, moved, at, first, last) else continue
+      ladder = Ladder.of_section(@tables, at)
+      moved = cheapest_climb(@tables, moved, ladder, :outside(first, last)) else continue
     }
 
     @consider_replanned(moved)
@@ -227,7 +228,7 @@ fn Search.try_ladder(edit self, ladder: Ladder) {
 // returns those members too.
 fn Search.staggered(self, ladder: Ladder) -> (Schedule, List<Size>)? {
   study = @tables.study
-  var climbed = try climb_with_gap(@tables, @best, ladder, 1)
+  var climbed = try cheapest_climb(@tables, @best, ladder, :without_gap)
   hasty = ladder.members.filter(at => {
     most_steps = study.steps_to_cap(study.sections[at])
     not check_track(climbed[at], most_steps, study.min_years_between_raises)
@@ -247,6 +248,12 @@ fn Search.try_staggered(edit self, ladder: Ladder) {
   if not hasty.is_empty() {
     @consider(cheapest_climb(@tables, @best, ladder) else return)
   }
+}
+
+// Gives one section its best track for what the others do, which has to be safe enough.
+fn replanned(tables: Tables, schedule: Schedule, at: Size) -> Schedule {
+  cheapest_climb(tables, schedule, Ladder.of_section(tables, at))
+    else panic("the top rung is safe enough")
 }
 
 // Gives each section in turn its best schedule for what the others do.
