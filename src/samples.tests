@@ -161,9 +161,9 @@ fn random_slope(edit rng: random.Rng, low: F64, high: F64) -> Curve {
   curve_of([(500, probability), (530 + rng.below(25), probability / 10.0)])
 }
 
-// Makes a study whose sections each have one decided raise, in a year of their own, and whose setup
-// is so dear that it often pays to build only in those years.
-pub fn random_apart_study(seed: u32, section_count: Size, step_cm: Int) -> Study {
+// Draws README.md's first hard kind of ring. Its sections each have one decided raise, in a year of
+// their own, and its setup is so dear that it often pays to build only in those years.
+pub fn decided_in_different_years(seed: u32, section_count: Size, step_cm: Int) -> Study {
   var rng = random.new(seed), sections = List<Section>()
   gap = 3 + rng.below(5)
   var year = 2031 + rng.below(10)
@@ -195,9 +195,9 @@ pub fn random_apart_study(seed: u32, section_count: Size, step_cm: Int) -> Study
   }
 }
 
-// Makes a study with a weak section that's cheap to raise and a strong one that's dear, a long gap,
-// and little or no setup to share.
-pub fn random_uneven_study(seed: u32) -> Study {
+// Draws README.md's second hard kind of ring. It has a weak section that's cheap to raise, a strong
+// one that's dear, a long gap, and little or no setup to share.
+pub fn cheap_beside_dear(seed: u32) -> Study {
   var rng = random.new(seed)
   cheap = Section {
     ..sample_section("Cheap"),

@@ -3,26 +3,31 @@ import ./model {
 }
 import ./risk { is_acceptable, yearly_risks }
 import ./samples {
-  is_about, random_apart_study, random_gap_study, random_study, random_uneven_study, sample_section,
-  sample_study, with_decisions, with_ties,
+  is_about, decided_in_different_years, random_gap_study, random_study, cheap_beside_dear,
+  sample_section, sample_study, with_decisions, with_ties,
 }
 import ./study { Section }
 
 test "a ring of one section gets the cheapest schedule that there is" (seed: u32) {
-  study = random_study(seed, 1, 7, 4)
-  expect is_about(model_cost(study, best_schedule(study)), least_cost(study))
+  blank = random_study(seed, 1, 7, 4)
+  for study in [blank, with_decisions(blank, seed)] {
+    expect is_about(model_cost(study, best_schedule(study)), least_cost(study))
+  }
 }
 
-test "no section could do better by changing only its own schedule" (seed: u32) {
-  study = random_study(seed, 3, 5, 3)
-  best = best_schedule(study)
-  cost = model_cost(study, best)
-  expect cost.is_finite()
-  for at, section in study.sections {
-    for track in every_track(study, section) {
-      var changed = copy best
-      changed[at] = track
-      expect model_cost(study, changed) >= cost * (1.0 - 1e-9)
+test "each section keeps the rules, and couldn't do better alone" (seed: u32) {
+  for study in [random_study(seed, 3, 5, 3), with_decisions(random_study(seed, 4, 7, 3), seed)] {
+    best = best_schedule(study)
+    cost = model_cost(study, best)
+    expect cost.is_finite()
+    for at, section in study.sections {
+      tracks = every_track(study, section)
+      expect tracks.has(best[at])
+      for track in tracks {
+        var changed = copy best
+        changed[at] = track
+        expect model_cost(study, changed) >= cost * (1.0 - 1e-9)
+      }
     }
   }
 }
@@ -34,8 +39,9 @@ fn is_any_pair_acceptable(study: Study) -> Bool {
 }
 
 test "the schedule is acceptable if any schedule is" (seed: u32) {
-  study = random_study(seed, 2, 4, 2)
-  expect is_acceptable(study, best_schedule(study)) == is_any_pair_acceptable(study)
+  for study in [random_study(seed, 2, 4, 2), with_decisions(random_study(seed, 2, 5, 3), seed)] {
+    expect is_acceptable(study, best_schedule(study)) == is_any_pair_acceptable(study)
+  }
 }
 
 test "the strictest limit that any schedule can keep is kept" (seed: u32) {
@@ -115,7 +121,9 @@ fn gap_binds(study: Study) -> Bool {
 }
 
 test "under a long gap, a ring of one section gets the cheapest schedule" (seed: u32) {
-  expect percent_over_least(random_gap_study(seed, 1, 120, 12, 5 + Int(seed) % 60)) == 0.0
+  blank = random_gap_study(seed, 1, 120, 12, 5 + Int(seed) % 60)
+  decided = with_decisions(random_gap_study(seed, 1, 120, 12, 5 + Int(seed) % 40), seed)
+  for study in [blank, decided] { expect percent_over_least(study) == 0.0 }
 }
 
 test "under a long gap that mostly binds, these rings of two get the cheapest schedule" {
@@ -134,12 +142,21 @@ test "under a long gap that mostly binds, these rings of three get the cheapest 
   expect studies.count(gap_binds) > studies.size / 2
 }
 
-// A better search may do better on these, but it can't beat the cheapest schedule.
+// Each of these is the worst miss of a row in README.md's tables. A better search may do better on
+// them, but it can't beat the cheapest schedule.
 test "the rings on which the search is known to miss the cheapest schedule get no worse" {
   set_time_limit(120s)
-  expect 0.0 <= percent_over_least(random_gap_study(156, 3, 50, 4, 15)) <= 0.301
-  expect 0.0 <= percent_over_least(random_uneven_study(7915)) <= 0.944
-  expect 0.0 <= percent_over_least_in_parts(random_gap_study(85, 2, 80, 8, 30), 8) <= 4.862
+  (study, parts, worst_percent) = each(
+    (random_gap_study(156, 3, 50, 4, 15), 1, 0.301),
+    (random_gap_study(85, 2, 80, 8, 30), 8, 4.862),
+    (with_decisions(random_gap_study(132, 2, 80, 8, 20), 132), 1, 7.122),
+    (with_decisions(random_gap_study(29, 2, 80, 8, 30), 29, years: 20), 8, 1.093),
+    (decided_in_different_years(4381, 2, 10), 1, 1.924),
+    (decided_in_different_years(21, 2, 10), 4, 2.321),
+    (cheap_beside_dear(7915), 1, 0.944),
+  )
+
+  expect 0.0 <= percent_over_least_in_parts(study, parts) <= worst_percent
 }
 
 test "these rings need shaking to get the cheapest schedule" {
@@ -206,35 +223,6 @@ test "these rings of 15 to 32 get the cheapest schedule" {
   expect percent_over_least_in_parts(random_gap_study(0, 2, 80, 8, 30), 16) == 0.0
 }
 
-test "with decided raises, a ring of one section gets the cheapest schedule" (seed: u32) {
-  short = with_decisions(random_study(seed, 1, 7, 4), seed)
-  expect is_about(model_cost(short, best_schedule(short)), least_cost(short))
-
-  long = with_decisions(random_gap_study(seed, 1, 120, 12, 5 + Int(seed) % 40), seed)
-  expect percent_over_least(long) == 0.0
-}
-
-test "with decided raises, each section keeps the rules, and couldn't do better alone" (seed: u32) {
-  study = with_decisions(random_study(seed, 4, 7, 3), seed)
-  best = best_schedule(study)
-  cost = model_cost(study, best)
-  expect cost.is_finite()
-  for at, section in study.sections {
-    tracks = every_track(study, section)
-    expect tracks.has(best[at])
-    for track in tracks {
-      var changed = copy best
-      changed[at] = track
-      expect model_cost(study, changed) >= cost * (1.0 - 1e-9)
-    }
-  }
-}
-
-test "with decided raises, the schedule is acceptable if any schedule is" (seed: u32) {
-  study = with_decisions(random_study(seed, 2, 5, 3), seed)
-  expect is_acceptable(study, best_schedule(study)) == is_any_pair_acceptable(study)
-}
-
 // North has to be raised in 2030, and South can't be until 2031, when it has to be.
 test "the limit is kept by works in neighboring years, if no joint work can keep it" {
   north = Section { ..sample_section("North"), height_cm: 490 }
@@ -269,43 +257,32 @@ test "these small rings with decided raises get the cheapest schedule" {
   }
 }
 
-test "the rings with decided raises on which the search is known to miss get no worse" {
-  set_time_limit(120s)
-  pair = with_decisions(random_gap_study(132, 2, 80, 8, 20), 132)
-  expect 0.0 <= percent_over_least(pair) <= 7.122
-
-  decided_early = with_decisions(random_gap_study(29, 2, 80, 8, 30), 29, years: 20)
-  expect 0.0 <= percent_over_least_in_parts(decided_early, 8) <= 1.093
-
-  expect 0.0 <= percent_over_least(random_apart_study(4381, 2, 10)) <= 1.924
-  expect 0.0 <= percent_over_least_in_parts(random_apart_study(21, 2, 10), 4) <= 2.321
-}
-
 test "these rings of a cheap section and a dear one get the cheapest schedule" {
   set_time_limit(120s)
-  for seed in u32(0)..100 { expect percent_over_least(random_uneven_study(seed)) == 0.0 }
+  for seed in u32(0)..100 { expect percent_over_least(cheap_beside_dear(seed)) == 0.0 }
 }
 
 test "those rings get the cheapest schedule when they're cut into parts, too" {
   set_time_limit(120s)
   for seed in u32(0)..50 {
-    expect percent_over_least_in_parts(random_uneven_study(seed), 4) == 0.0
+    expect percent_over_least_in_parts(cheap_beside_dear(seed), 4) == 0.0
   }
 }
 
 test "these rings with raises decided in different years get the cheapest schedule" {
   set_time_limit(120s)
   for seed in u32(0)..500 {
-    expect percent_over_least(random_apart_study(seed, 2, 10)) == 0.0
+    expect percent_over_least(decided_in_different_years(seed, 2, 10)) == 0.0
   }
 
   for seed in u32(0)..100 {
-    expect percent_over_least(random_apart_study(seed, 3, 20)) == 0.0
+    expect percent_over_least(decided_in_different_years(seed, 3, 20)) == 0.0
   }
 }
 
 test "in these rings, several sections have to join a decided work together" {
-  expect percent_over_least_in_parts(random_apart_study(each(29, 74, 81, 182), 2, 10), 4) == 0.0
+  expect percent_over_least_in_parts(decided_in_different_years(each(29, 74, 81, 182), 2, 10), 4)
+    == 0.0
 }
 
 test "no raise that the search chooses has a needless step" (seed: u32) {
