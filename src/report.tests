@@ -220,9 +220,8 @@ fn left_over_lines(study: Study, schedule: Schedule, even_at: Str) -> Text {
 test "each section that's over the limit is named once with its first year, and no other is" (
   seed: u32,
 ) {
-  decided = with_decisions(random_study(seed, 4, 12, 4), seed)
-  for (study, schedule) in [random_plan(seed), (decided, best_schedule(decided))] {
-    verdict = report(study, schedule).split_text("\n\n")[0].lines()
+  for (study, schedule) in [random_plan(seed), decided_plan(seed)] {
+    verdict = verdict_of(study, schedule).lines()
     for at, section in study.sections {
       naming = verdict.filter(line => line.contains(section.name))
       if first_over(study, schedule, at) is some(year) {
@@ -234,23 +233,27 @@ test "each section that's over the limit is named once with its first year, and 
   }
 }
 
-test "the verdict counts the years over the limit, and names each cap that's too low" (seed: u32) {
-  (study, schedule) = random_plan(seed)
+// Returns the verdict's first line.
+fn count_line(study: Study, schedule: Schedule) -> Text {
   limit = study.max_flood_probability
   years = List.filled_by(12, year => year)
   over = years.filter(year => model_exceeds(model_weakest(study, schedule, year).1, limit))
-  var expected = if over.first() is some(first) {
+  if over.first() is some(first) {
     "NOT ACCEPTABLE: the flood probability is over the limit of {odds(limit)}"
       + " in {over.size.with_noun("year", "years")}, first in {2030 + first}."
   } else {
     "Acceptable: the flood probability is within the limit of {odds(limit)} in every year."
   }
+}
 
+fn low_cap_lines(study: Study) -> Text {
+  var lines = ""
   for section in study.sections {
     steps = (section.max_height_cm - section.height_cm) / 20
-    first = years.find_where(
-      year => model_exceeds(model_probability(study, section, steps, year), limit)
-    ) else continue
+    first = List
+        .filled_by(12, year => model_probability(study, section, steps, year))
+        .find_where(probability => model_exceeds(probability, study.max_flood_probability))
+      else continue
     short_cm = (section.max_height_cm - section.height_cm) % 20
     height = if short_cm == 0 {
       "its cap"
@@ -258,11 +261,57 @@ test "the verdict counts the years over the limit, and names each cap that's too
       "{section.max_height_cm - short_cm} cm, with no room for another step"
     }
 
-    expected += "\nEven at {height}, {section.name} is over the limit in {2030 + first}."
+    lines += "\nEven at {height}, {section.name} is over the limit in {2030 + first}."
   }
 
-  expected += left_over_lines(study, schedule, expected)
-  expect report(study, schedule).split_text("\n\n")[0] == expected
+  lines
+}
+
+fn held_back_lines(study: Study) -> Text {
+  limit = study.max_flood_probability
+  var lines = ""
+  for section in study.sections {
+    cap = (section.max_height_cm - section.height_cm) / 20
+    for year in 0..12 {
+      most = model_most_steps(study, section, year)
+      if model_exceeds(model_probability(study, section, cap, year), limit) { continue }
+      if not model_exceeds(model_probability(study, section, most, year), limit) { continue }
+      lines += "\nEven at {section.height_cm + 20 * most} cm, the most it can be by then, "
+        + "{section.name} is over the limit in {2030 + year}."
+      break
+    }
+  }
+
+  lines
+}
+
+test "the verdict counts the years over the limit, and then names the sections by cause" (
+  seed: u32,
+) {
+  for (study, schedule) in [random_plan(seed), decided_plan(seed)] {
+    even_at = low_cap_lines(study) + held_back_lines(study)
+    verdict = verdict_of(study, schedule)
+    expect verdict
+      == count_line(study, schedule) + even_at + left_over_lines(study, schedule, even_at)
+  }
+}
+
+test "the search's schedule is only called unacceptable with a section that can't be high enough" (
+  seed: u32,
+) {
+  (study, schedule) = decided_plan(seed)
+  verdict = verdict_of(study, schedule)
+  expect verdict.starts_with("Acceptable") == not verdict.contains("Even at ")
+}
+
+// Four sections for twelve years, with past and decided raises, and the search's schedule.
+fn decided_plan(seed: u32) -> (Study, Schedule) {
+  study = with_decisions(random_study(seed, 4, 12, 4), seed)
+  (study, best_schedule(study))
+}
+
+fn verdict_of(study: Study, schedule: Schedule) -> Text {
+  "{report(study, schedule).split_text("\n\n")[0]}"
 }
 
 test "the printed calendar has each raise once, and one setup for each year with works" (
@@ -504,31 +553,6 @@ test "the printed calendar has just the decided raises marked, and the others in
     given = section.decided_raises.map(raise => (Int(raise.year), Int(raise.raise_cm)))
     expect marked == given.sorted()
   }
-}
-
-test "the verdict ends with the sections that can't be raised in time, and those left over" (
-  seed: u32,
-) {
-  study = with_decisions(random_study(seed, 4, 12, 4), seed)
-  limit = study.max_flood_probability
-  var expected = ""
-  for section in study.sections {
-    cap = (section.max_height_cm - section.height_cm) / 20
-    for year in 0..12 {
-      most = model_most_steps(study, section, year)
-      if model_exceeds(model_probability(study, section, cap, year), limit) { continue }
-      if not model_exceeds(model_probability(study, section, most, year), limit) { continue }
-      expected += "\nEven at {section.height_cm + 20 * most} cm, the most it can be by then, "
-        + "{section.name} is over the limit in {2030 + year}."
-      break
-    }
-  }
-
-  schedule = best_schedule(study)
-  verdict = report(study, schedule).split_text("\n\n")[0]
-  expected += left_over_lines(study, schedule, verdict)
-  expect verdict.ends_with(expected) and verdict.count("by then") == expected.count("by then")
-  expect verdict.starts_with("Acceptable") == not verdict.contains("Even at ")
 }
 
 test "a section can be held back in one year, and capped too low for a later one" {
