@@ -10,15 +10,67 @@ import ./samples {
 import ./search { best_schedule }
 import ./study { Section }
 
-test "odds are exact for a round probability, and otherwise never understate it" {
-  expect odds(0.0001) == "1 in 10,000"
-  expect odds(0.00001) == "1 in 100,000"
-  expect odds(0.0010001) == "1 in 999"
-  expect odds(0.01) == "1 in 100"
-  expect odds(0.6) == "1 in 1.66"
-  expect odds(1.0) == "1 in 1.00"
-  expect odds(each(0.0, 1e-300)) == "under 1 in 1,000,000,000,000"
+fn lines_under(text: Str, title: Str) -> List<Str> {
+  part = text.split_text("\n\n").first_where(part => part.starts_with(title)) else panic("no part")
+  copy part.lines()[1..]
 }
+
+// Splits a part's lines into cells, and leaves out the empty ones.
+fn rows_under(text: Str, title: Str) -> List<List<Text>> {
+  lines_under(text, title).map(line => {
+    line.split_text("  ").filter(cell => not cell.is_blank()).map(cell => "{cell.trim()}")
+  })
+}
+
+fn number_in(cell: Str) -> F64 { cell.replace(",", "").to_float() else panic("not a number") }
+
+// The odds have to be rounded down, with room only for the model's own rounding.
+fn shows_odds(cell: Str, probability: F64) -> Bool {
+  count = number_in(cell.strip_prefix("1 in ") else return false)
+  unit = if model_exceeds(probability, 0.01) { 0.01 } else { 1.0 }
+  count * probability <= 1.0 + 1e-12 and (count + unit) * probability >= 1.0 - 1e-12
+}
+
+fn shows_money(cell: Str, amount: F64) -> Bool { number_in(cell).is_near(amount, 0.00501) }
+
+// Four sections for twelve years. The last is the second's twin, so they often tie for weakest.
+fn random_plan(seed: u32) -> (Study, Schedule) {
+  var rng = random.new(seed)
+  ring = random_study(seed, 3, 12, 1 + Int(seed) % 5)
+  twin = Section { ..ring.sections[1], name: "A twin" }
+  study = Study { ..ring, sections: ring.sections + [twin] }
+  (study, random_schedule(edit rng, study))
+}
+
+// Four sections for twelve years, with past and decided raises, and the search's schedule.
+fn decided_plan(seed: u32) -> (Study, Schedule) {
+  study = with_decisions(random_study(seed, 4, 12, 4), seed)
+  (study, best_schedule(study))
+}
+
+test "the random plans have ties, many periods, caps, joint works and both verdicts" {
+  plans = List.filled_by(40, seed => random_plan(u32(seed)))
+  texts = plans.map(((study, schedule)) => report(study, schedule))
+  expect plans.any(((study, schedule)) => {
+    model_weakest(study, schedule, 5).0 == 1 and schedule[1][5] == schedule[3][5]
+  })
+
+  expect texts.any(text => lines_under(text, "Weakest section").size > 5)
+  expect texts.any(text => lines_under(text, "Sections that reach").size > 3)
+  for words in [
+    "Acceptable",
+    "NOT ACCEPTABLE",
+    "Even at its cap",
+    "no room for another step",
+    "This calendar leaves",
+    "None.",
+    "Joint setup",
+  ] {
+    expect texts.any(text => text.contains(words))
+  }
+}
+
+// --- The whole report
 
 test "a report has the verdict, the costs, the calendar, the caps and the risks" {
   study = Study { ..sample_study(), flood_damage: 1e6 }
@@ -66,42 +118,6 @@ test "a report says so if nothing is raised or capped" {
   expect not text.contains("Joint")
 }
 
-test "a report marks each year that's over the limit" {
-  study = Study { ..sample_study(), sea_rise_cm_per_year: 42.0 }
-  lines = report(study, [[4, 4, 4, 4, 4, 4], [4, 4, 4, 4, 4, 4]]).lines()
-  expect lines[0]
-    == "NOT ACCEPTABLE: the flood probability is over the limit of 1 in 1,000 in 1 year, first in 2035."
-  expect lines[1] == "Even at its cap, North is over the limit in 2035."
-  expect lines[2] == "Even at its cap, South is over the limit in 2035."
-  expect lines.filter(line => line.contains("OVER LIMIT"))
-    == ["2035           1 in 630             1.58  North    OVER LIMIT"]
-}
-
-fn lines_under(text: Str, title: Str) -> List<Str> {
-  part = text.split_text("\n\n").first_where(part => part.starts_with(title)) else panic("no part")
-  copy part.lines()[1..]
-}
-
-test "the printed calendar leads to the printed total, as the model prices it" (seed: u32) {
-  study = random_study(seed, 4, 12, 5)
-  text = report(study, best_schedule(study))
-
-  // A raise reads "Section 2  +40  500 -> 540  12.34", below the line that has its year.
-  var schedule: Schedule = List.filled(4, List.filled(12, 0)), year = 0
-  for line in lines_under(text, "Construction calendar") {
-    words = line.words().list()
-    if words[0].to_int() is some(calendar_year) { year = calendar_year - 2030 }
-    ["Section", number, _, _, "->", height, _] = words else continue
-    at = number.to_int() else panic("a section's number")
-    raised_cm = (height.to_int() else panic("a height")) - study.sections[at].height_cm
-    schedule[at][year..].fill(raised_cm / 20)
-  }
-
-  total = lines_under(text, "Cost")[2].strip_prefix("Total") else panic("the total's line")
-  printed = total.trim().replace(",", "").to_float() else panic("an amount")
-  expect printed.is_near(model_cost(study, schedule), 0.00501)
-}
-
 test "odd studies get a whole report" {
   base = sample_study()
   free = Section { ..base.sections[0], cost_per_cm: 0.0, fixed_cost: 0.0 }
@@ -124,113 +140,10 @@ test "odd studies get a whole report" {
   expect not text.contains("NaN") and not text.lower_ascii().contains("inf")
 }
 
-// Four sections for twelve years. The last is the second's twin, so they often tie for weakest.
-fn random_plan(seed: u32) -> (Study, Schedule) {
-  var rng = random.new(seed)
-  ring = random_study(seed, 3, 12, 1 + Int(seed) % 5)
-  twin = Section { ..ring.sections[1], name: "A twin" }
-  study = Study { ..ring, sections: ring.sections + [twin] }
-  (study, random_schedule(edit rng, study))
-}
+// --- The verdict
 
-// Splits a part's lines into cells, and leaves out the empty ones.
-fn rows_under(text: Str, title: Str) -> List<List<Text>> {
-  lines_under(text, title).map(line => {
-    line.split_text("  ").filter(cell => not cell.is_blank()).map(cell => "{cell.trim()}")
-  })
-}
-
-fn number_in(cell: Str) -> F64 { cell.replace(",", "").to_float() else panic("not a number") }
-
-// The odds have to be rounded down, with room only for the model's own rounding.
-fn shows_odds(cell: Str, probability: F64) -> Bool {
-  count = number_in(cell.strip_prefix("1 in ") else return false)
-  unit = if model_exceeds(probability, 0.01) { 0.01 } else { 1.0 }
-  count * probability <= 1.0 + 1e-12 and (count + unit) * probability >= 1.0 - 1e-12
-}
-
-fn shows_money(cell: Str, amount: F64) -> Bool { number_in(cell).is_near(amount, 0.00501) }
-
-test "the printed periods are the longest runs of one weakest section" (seed: u32) {
-  (study, schedule) = random_plan(seed)
-  years = List.filled_by(12, year => year)
-  runs = years.chunks_by(year => model_weakest(study, schedule, year).0)
-  rows = rows_under(report(study, schedule), "Weakest section")
-  expect rows.size == runs.size + 1
-  for at, run in runs {
-    (first, last) = (2030 + run[0], 2030 + run[run.size - 1])
-    highest = run.map(year => model_weakest(study, schedule, year).1).max() else panic("no years")
-    [period, name, risk] = rows[at + 1] else panic("a period has three cells")
-    expect period == if first == last { "{first}" } else { "{first}-{last}" }
-    expect name == study.sections[model_weakest(study, schedule, run[0]).0].name
-    expect shows_odds(risk, highest)
-  }
-}
-
-test "each capped section is printed with its year, its height and its cap" (seed: u32) {
-  (study, schedule) = random_plan(seed)
-  var expected: List<List<Text>> = [["Section", "From", "Height cm", "Cap cm"]]
-  for at, section in study.sections {
-    heights = schedule[at].map(steps => section.height_cm + 20 * steps)
-    year = heights.find_where(height => height + 20 > section.max_height_cm) else continue
-    expected.push([section.name, "{2030 + year}", "{heights[year]}", "{section.max_height_cm}"])
-  }
-
-  if expected.size == 1 { expected = [["None."]] }
-  expect rows_under(report(study, schedule), "Sections that reach") == expected
-}
-
-test "each year is printed with its weakest section's risk, and marked if it's over" (seed: u32) {
-  (study, schedule) = random_plan(seed)
-  rows = rows_under(report(study, schedule), "Yearly risk")
-  expect rows.size == 13
-  for year, row in rows[1..] {
-    (weakest, probability) = model_weakest(study, schedule, year)
-    growth = (1.0 + study.economic_growth_percent / 100.0).powi(year)
-    expect row[0] == "{2030 + year}" and row[3] == study.sections[weakest].name
-    expect shows_odds(row[1], probability)
-    expect shows_money(row[2], probability * study.flood_damage * growth)
-    expect row[4..].join("")
-      == if model_exceeds(probability, study.max_flood_probability) { "OVER LIMIT" } else { "" }
-  }
-}
-
-// Returns the calendar year in which a schedule first leaves a section over the limit.
-fn first_over(study: Study, schedule: Schedule, at: Int) -> Int? {
-  for year, steps in schedule[at] {
-    probability = model_probability(study, study.sections[at], steps, year)
-    if model_exceeds(probability, study.max_flood_probability) { return study.first_year + year }
-  }
-
-  none
-}
-
-// Returns the lines that have to follow those of `even_at`.
-fn left_over_lines(study: Study, schedule: Schedule, even_at: Str) -> Text {
-  var lines = ""
-  for at, section in study.sections {
-    year = first_over(study, schedule, at) else continue
-    if even_at.contains(", {section.name} is over the limit in {year}.") { continue }
-    lines += "\nThis calendar leaves {section.name} over the limit, first in {year}."
-  }
-
-  lines
-}
-
-test "each section that's over the limit is named once with its first year, and no other is" (
-  seed: u32,
-) {
-  for (study, schedule) in [random_plan(seed), decided_plan(seed)] {
-    verdict = verdict_of(study, schedule).lines()
-    for at, section in study.sections {
-      naming = verdict.filter(line => line.contains(section.name))
-      if first_over(study, schedule, at) is some(year) {
-        expect naming.count(line => line.ends_with(" in {year}.")) == 1
-      } else {
-        expect naming.is_empty()
-      }
-    }
-  }
+fn verdict_of(study: Study, schedule: Schedule) -> Text {
+  "{report(study, schedule).split_text("\n\n")[0]}"
 }
 
 // Returns the verdict's first line.
@@ -285,6 +198,28 @@ fn held_back_lines(study: Study) -> Text {
   lines
 }
 
+// Returns the calendar year in which a schedule first leaves a section over the limit.
+fn first_over(study: Study, schedule: Schedule, at: Int) -> Int? {
+  for year, steps in schedule[at] {
+    probability = model_probability(study, study.sections[at], steps, year)
+    if model_exceeds(probability, study.max_flood_probability) { return study.first_year + year }
+  }
+
+  none
+}
+
+// Returns the lines that have to follow those of `even_at`.
+fn left_over_lines(study: Study, schedule: Schedule, even_at: Str) -> Text {
+  var lines = ""
+  for at, section in study.sections {
+    year = first_over(study, schedule, at) else continue
+    if even_at.contains(", {section.name} is over the limit in {year}.") { continue }
+    lines += "\nThis calendar leaves {section.name} over the limit, first in {year}."
+  }
+
+  lines
+}
+
 test "the verdict counts the years over the limit, and then names the sections by cause" (
   seed: u32,
 ) {
@@ -304,128 +239,20 @@ test "the search's schedule is only called unacceptable with a section that can'
   expect verdict.starts_with("Acceptable") == not verdict.contains("Even at ")
 }
 
-// Four sections for twelve years, with past and decided raises, and the search's schedule.
-fn decided_plan(seed: u32) -> (Study, Schedule) {
-  study = with_decisions(random_study(seed, 4, 12, 4), seed)
-  (study, best_schedule(study))
-}
-
-fn verdict_of(study: Study, schedule: Schedule) -> Text {
-  "{report(study, schedule).split_text("\n\n")[0]}"
-}
-
-test "the printed calendar has each raise once, and one setup for each year with works" (
+test "each section that's over the limit is named once with its first year, and no other is" (
   seed: u32,
 ) {
-  (study, schedule) = random_plan(seed)
-  rows = rows_under(report(study, schedule), "Construction calendar")
-  var next = 1, steps = List.filled(4, 0)
-  for year in 0..12 {
-    raised = [0, 1, 2, 3].filter(at => schedule[at][year] > steps[at])
-    if raised.is_empty() { continue }
-    [printed_year, work, setup, total] = rows[next] else panic("a setup has four cells")
-    expect printed_year == "{2030 + year}" and shows_money(setup, study.setup_cost)
-    expect work == if raised.size > 1 { "Joint setup" } else { "Setup" }
-    next += 1
-
-    var year_cost: F64 = study.setup_cost
-    for at in raised {
-      section = study.sections[at]
-      (from, to) = (section.height_cm + 20 * steps[at], section.height_cm + 20 * schedule[at][year])
-      cost = model_raise(study, section, steps[at], schedule[at][year])
-      expect rows[next][..3].join("|") == "{section.name}|+{to - from}|{from} -> {to}"
-      expect shows_money(rows[next][3], cost)
-      year_cost += cost
-      steps[at] = schedule[at][year]
-      next += 1
+  for (study, schedule) in [random_plan(seed), decided_plan(seed)] {
+    verdict = verdict_of(study, schedule).lines()
+    for at, section in study.sections {
+      naming = verdict.filter(line => line.contains(section.name))
+      if first_over(study, schedule, at) is some(year) {
+        expect naming.count(line => line.ends_with(" in {year}.")) == 1
+      } else {
+        expect naming.is_empty()
+      }
     }
-
-    expect shows_money(total, year_cost)
   }
-
-  expect rows.size == next
-}
-
-test "the printed costs are the model's, and so is what joint works save" (seed: u32) {
-  (study, schedule) = random_plan(seed)
-  unlimited = Study { ..study, max_flood_probability: 1.0 }
-  harmless = Study { ..unlimited, flood_damage: 0.0 }
-  total = model_cost(unlimited, schedule)
-  built = model_cost(harmless, schedule)
-  rows = rows_under(report(study, schedule), "Cost")
-  expect rows[0][0] == "Construction" and shows_money(rows[0][1], built)
-  expect rows[1][0] == "Expected flood damage" and shows_money(rows[1][1], total - built)
-  expect rows[2][0] == "Total" and shows_money(rows[2][1], total)
-
-  var built_apart = 0.0
-  for at, section in study.sections {
-    built_apart += model_cost(Study { ..harmless, sections: [section] }, [schedule[at]])
-  }
-
-  saving = if rows.size > 3 {
-    rows[3][0].trim_prefix("Joint works save ").trim_suffix(" in setup.")
-  } else {
-    "0"
-  }
-
-  expect shows_money(saving, built_apart - built)
-}
-
-test "odds within a trillionth of 1 in n are given as that, and any more risk shows" (seed: u32) {
-  var rng = random.new(seed)
-  for digits in 1..12 {
-    count = 101 + rng.below(Int(10).pow(digits))
-    for error in [-0.999e-12, 0.0, 0.999e-12] {
-      expect odds((1.0 + error) / F64(count)) == "1 in {count.with_commas()}"
-    }
-
-    expect odds((1.0 + 1.001e-12) / F64(count)) == "1 in {(count - 1).with_commas()}"
-  }
-}
-
-test "odds with decimals have the same margin" {
-  for hundredths in 101..10_000 {
-    figure = F64(hundredths) / 100.0
-    expect odds((1.0 + 0.999e-12) / figure) == "1 in {figure.to_fixed(2)}"
-    expect odds((1.0 + 1.001e-12) / figure) == "1 in {(figure - 0.01).to_fixed(2)}"
-  }
-}
-
-test "the margin holds where odds gain decimals, and where they get too long to print" {
-  expect odds(0.01 * (1.0 + 0.999e-12)) == "1 in 100"
-  expect odds(0.01 * (1.0 + 1.001e-12)) == "1 in 99.99"
-  expect odds(1e-12 * (1.0 + each(-0.999e-12, -1e-15, 0.0, 1e-15))) == "1 in 1,000,000,000,000"
-  expect odds(1e-12 * (1.0 - 1.001e-12)) == "under 1 in 1,000,000,000,000"
-}
-
-test "the random plans have ties, many periods, caps, joint works and both verdicts" {
-  plans = List.filled_by(40, seed => random_plan(u32(seed)))
-  texts = plans.map(((study, schedule)) => report(study, schedule))
-  expect plans.any(((study, schedule)) => {
-    model_weakest(study, schedule, 5).0 == 1 and schedule[1][5] == schedule[3][5]
-  })
-
-  expect texts.any(text => lines_under(text, "Weakest section").size > 5)
-  expect texts.any(text => lines_under(text, "Sections that reach").size > 3)
-  for words in [
-    "Acceptable",
-    "NOT ACCEPTABLE",
-    "Even at its cap",
-    "no room for another step",
-    "This calendar leaves",
-    "None.",
-    "Joint setup",
-  ] {
-    expect texts.any(text => text.contains(words))
-  }
-}
-
-// At its cap of 590 cm North would fail once in 63,000 years, but steps of 50 cm end at 550.
-test "a cap that's high enough isn't blamed for steps that stop short of it" {
-  north = Section { ..sample_study().sections[0], max_height_cm: 590 }
-  study = Study { ..sample_study(), max_flood_probability: 0.00005, sections: [north] }
-  expect report(study, best_schedule(study)).lines()[1]
-    == "Even at 550 cm, with no room for another step, North is over the limit in 2030."
 }
 
 test "at the height that the verdict gives, a section goes over the limit in that year" (
@@ -448,6 +275,42 @@ test "at the height that the verdict gives, a section goes over the limit in tha
     expect first is some(year) and line.ends_with("is over the limit in {2030 + year}.")
   }
 }
+
+test "a report marks each year that's over the limit" {
+  study = Study { ..sample_study(), sea_rise_cm_per_year: 42.0 }
+  lines = report(study, [[4, 4, 4, 4, 4, 4], [4, 4, 4, 4, 4, 4]]).lines()
+  expect lines[0]
+    == "NOT ACCEPTABLE: the flood probability is over the limit of 1 in 1,000 in 1 year, first in 2035."
+  expect lines[1] == "Even at its cap, North is over the limit in 2035."
+  expect lines[2] == "Even at its cap, South is over the limit in 2035."
+  expect lines.filter(line => line.contains("OVER LIMIT"))
+    == ["2035           1 in 630             1.58  North    OVER LIMIT"]
+}
+
+// At its cap of 590 cm North would fail once in 63,000 years, but steps of 50 cm end at 550.
+test "a cap that's high enough isn't blamed for steps that stop short of it" {
+  north = Section { ..sample_study().sections[0], max_height_cm: 590 }
+  study = Study { ..sample_study(), max_flood_probability: 0.00005, sections: [north] }
+  expect report(study, best_schedule(study)).lines()[1]
+    == "Even at 550 cm, with no room for another step, North is over the limit in 2030."
+}
+
+test "a section can be held back in one year, and capped too low for a later one" {
+  study = Study {
+    ..sample_study(),
+    sea_rise_cm_per_year: 42.0,
+    first_open_year: 2033,
+    sections: [sample_section("North")],
+  }
+
+  expect report(study, best_schedule(study)).lines()[1..4] == [
+    "Even at its cap, North is over the limit in 2035.",
+    "Even at 500 cm, the most it can be by then, North is over the limit in 2031.",
+    "",
+  ]
+}
+
+// --- The limit's margin, in the schedule and the verdict
 
 // Only the limit calls for a raise here, and waiting always saves money. So the cheapest schedule
 // has each section as low as the limit allows in every year.
@@ -531,6 +394,85 @@ test "the margin is given once, from the limit or else from the weakest cap" (se
   }
 }
 
+// --- The costs and the calendar
+
+test "the printed costs are the model's, and so is what joint works save" (seed: u32) {
+  (study, schedule) = random_plan(seed)
+  unlimited = Study { ..study, max_flood_probability: 1.0 }
+  harmless = Study { ..unlimited, flood_damage: 0.0 }
+  total = model_cost(unlimited, schedule)
+  built = model_cost(harmless, schedule)
+  rows = rows_under(report(study, schedule), "Cost")
+  expect rows[0][0] == "Construction" and shows_money(rows[0][1], built)
+  expect rows[1][0] == "Expected flood damage" and shows_money(rows[1][1], total - built)
+  expect rows[2][0] == "Total" and shows_money(rows[2][1], total)
+
+  var built_apart = 0.0
+  for at, section in study.sections {
+    built_apart += model_cost(Study { ..harmless, sections: [section] }, [schedule[at]])
+  }
+
+  saving = if rows.size > 3 {
+    rows[3][0].trim_prefix("Joint works save ").trim_suffix(" in setup.")
+  } else {
+    "0"
+  }
+
+  expect shows_money(saving, built_apart - built)
+}
+
+test "the printed calendar leads to the printed total, as the model prices it" (seed: u32) {
+  study = random_study(seed, 4, 12, 5)
+  text = report(study, best_schedule(study))
+
+  // A raise reads "Section 2  +40  500 -> 540  12.34", below the line that has its year.
+  var schedule: Schedule = List.filled(4, List.filled(12, 0)), year = 0
+  for line in lines_under(text, "Construction calendar") {
+    words = line.words().list()
+    if words[0].to_int() is some(calendar_year) { year = calendar_year - 2030 }
+    ["Section", number, _, _, "->", height, _] = words else continue
+    at = number.to_int() else panic("a section's number")
+    raised_cm = (height.to_int() else panic("a height")) - study.sections[at].height_cm
+    schedule[at][year..].fill(raised_cm / 20)
+  }
+
+  total = lines_under(text, "Cost")[2].strip_prefix("Total") else panic("the total's line")
+  printed = total.trim().replace(",", "").to_float() else panic("an amount")
+  expect printed.is_near(model_cost(study, schedule), 0.00501)
+}
+
+test "the printed calendar has each raise once, and one setup for each year with works" (
+  seed: u32,
+) {
+  (study, schedule) = random_plan(seed)
+  rows = rows_under(report(study, schedule), "Construction calendar")
+  var next = 1, steps = List.filled(4, 0)
+  for year in 0..12 {
+    raised = [0, 1, 2, 3].filter(at => schedule[at][year] > steps[at])
+    if raised.is_empty() { continue }
+    [printed_year, work, setup, total] = rows[next] else panic("a setup has four cells")
+    expect printed_year == "{2030 + year}" and shows_money(setup, study.setup_cost)
+    expect work == if raised.size > 1 { "Joint setup" } else { "Setup" }
+    next += 1
+
+    var year_cost: F64 = study.setup_cost
+    for at in raised {
+      section = study.sections[at]
+      (from, to) = (section.height_cm + 20 * steps[at], section.height_cm + 20 * schedule[at][year])
+      cost = model_raise(study, section, steps[at], schedule[at][year])
+      expect rows[next][..3].join("|") == "{section.name}|+{to - from}|{from} -> {to}"
+      expect shows_money(rows[next][3], cost)
+      year_cost += cost
+      steps[at] = schedule[at][year]
+      next += 1
+    }
+
+    expect shows_money(total, year_cost)
+  }
+
+  expect rows.size == next
+}
+
 test "the printed calendar has just the decided raises marked, and the others in open years" (
   seed: u32,
 ) {
@@ -555,20 +497,53 @@ test "the printed calendar has just the decided raises marked, and the others in
   }
 }
 
-test "a section can be held back in one year, and capped too low for a later one" {
-  study = Study {
-    ..sample_study(),
-    sea_rise_cm_per_year: 42.0,
-    first_open_year: 2033,
-    sections: [sample_section("North")],
+// --- The caps, the periods and the yearly table
+
+test "each capped section is printed with its year, its height and its cap" (seed: u32) {
+  (study, schedule) = random_plan(seed)
+  var expected: List<List<Text>> = [["Section", "From", "Height cm", "Cap cm"]]
+  for at, section in study.sections {
+    heights = schedule[at].map(steps => section.height_cm + 20 * steps)
+    year = heights.find_where(height => height + 20 > section.max_height_cm) else continue
+    expected.push([section.name, "{2030 + year}", "{heights[year]}", "{section.max_height_cm}"])
   }
 
-  expect report(study, best_schedule(study)).lines()[1..4] == [
-    "Even at its cap, North is over the limit in 2035.",
-    "Even at 500 cm, the most it can be by then, North is over the limit in 2031.",
-    "",
-  ]
+  if expected.size == 1 { expected = [["None."]] }
+  expect rows_under(report(study, schedule), "Sections that reach") == expected
 }
+
+test "the printed periods are the longest runs of one weakest section" (seed: u32) {
+  (study, schedule) = random_plan(seed)
+  years = List.filled_by(12, year => year)
+  runs = years.chunks_by(year => model_weakest(study, schedule, year).0)
+  rows = rows_under(report(study, schedule), "Weakest section")
+  expect rows.size == runs.size + 1
+  for at, run in runs {
+    (first, last) = (2030 + run[0], 2030 + run[run.size - 1])
+    highest = run.map(year => model_weakest(study, schedule, year).1).max() else panic("no years")
+    [period, name, risk] = rows[at + 1] else panic("a period has three cells")
+    expect period == if first == last { "{first}" } else { "{first}-{last}" }
+    expect name == study.sections[model_weakest(study, schedule, run[0]).0].name
+    expect shows_odds(risk, highest)
+  }
+}
+
+test "each year is printed with its weakest section's risk, and marked if it's over" (seed: u32) {
+  (study, schedule) = random_plan(seed)
+  rows = rows_under(report(study, schedule), "Yearly risk")
+  expect rows.size == 13
+  for year, row in rows[1..] {
+    (weakest, probability) = model_weakest(study, schedule, year)
+    growth = (1.0 + study.economic_growth_percent / 100.0).powi(year)
+    expect row[0] == "{2030 + year}" and row[3] == study.sections[weakest].name
+    expect shows_odds(row[1], probability)
+    expect shows_money(row[2], probability * study.flood_damage * growth)
+    expect row[4..].join("")
+      == if model_exceeds(probability, study.max_flood_probability) { "OVER LIMIT" } else { "" }
+  }
+}
+
+// --- The shorter table of --every
 
 fn printed_years(text: Str) -> List<Int> {
   rows_under(text, "Yearly risk")[1..].map(row => row[0].to_int() else panic("a year"))
@@ -646,4 +621,43 @@ test "a row that's left out doesn't widen a column" {
     "2030         1 in 1,000             1.00  North",
     "2035           1 in 100            10.00  North    OVER LIMIT",
   ]
+}
+
+// --- Odds
+
+test "odds are exact for a round probability, and otherwise never understate it" {
+  expect odds(0.0001) == "1 in 10,000"
+  expect odds(0.00001) == "1 in 100,000"
+  expect odds(0.0010001) == "1 in 999"
+  expect odds(0.01) == "1 in 100"
+  expect odds(0.6) == "1 in 1.66"
+  expect odds(1.0) == "1 in 1.00"
+  expect odds(each(0.0, 1e-300)) == "under 1 in 1,000,000,000,000"
+}
+
+test "odds within a trillionth of 1 in n are given as that, and any more risk shows" (seed: u32) {
+  var rng = random.new(seed)
+  for digits in 1..12 {
+    count = 101 + rng.below(Int(10).pow(digits))
+    for error in [-0.999e-12, 0.0, 0.999e-12] {
+      expect odds((1.0 + error) / F64(count)) == "1 in {count.with_commas()}"
+    }
+
+    expect odds((1.0 + 1.001e-12) / F64(count)) == "1 in {(count - 1).with_commas()}"
+  }
+}
+
+test "odds with decimals have the same margin" {
+  for hundredths in 101..10_000 {
+    figure = F64(hundredths) / 100.0
+    expect odds((1.0 + 0.999e-12) / figure) == "1 in {figure.to_fixed(2)}"
+    expect odds((1.0 + 1.001e-12) / figure) == "1 in {(figure - 0.01).to_fixed(2)}"
+  }
+}
+
+test "the margin holds where odds gain decimals, and where they get too long to print" {
+  expect odds(0.01 * (1.0 + 0.999e-12)) == "1 in 100"
+  expect odds(0.01 * (1.0 + 1.001e-12)) == "1 in 99.99"
+  expect odds(1e-12 * (1.0 + each(-0.999e-12, -1e-15, 0.0, 1e-15))) == "1 in 1,000,000,000,000"
+  expect odds(1e-12 * (1.0 - 1.001e-12)) == "under 1 in 1,000,000,000,000"
 }
