@@ -1,6 +1,5 @@
 // These tests run the real main on a simulated machine. So do those in cases/, which has a file for
-// each topic. Each of those writes out one study, `base`, and a test gives just what differs from
-// it.
+// each topic. Each of those writes out one study, `base`, and a test gives just what differs.
 import json
 import server/scenarios { CommandResult, run_command, start_command }
 import ./samples { sample_study }

@@ -1,5 +1,4 @@
-// The search's moves. Each proposes schedules to `Search.consider`, and search.stet says when it
-// runs.
+// The search's moves. They propose schedules to `Search.consider`. search.stet says when each runs.
 part of search
 
 // Each cut of a joint work takes two long climbs, so a large work is cut in only this many places.

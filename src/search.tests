@@ -263,9 +263,9 @@ test "the limit is kept by works in neighboring years, if no joint work can keep
   expect best_schedule(study) == [[1, 1, 1, 1, 1, 1], [0, 1, 1, 1, 1, 1]]
 }
 
-// If `climb_jointly` never staggers, the search misses the first ring by 1.3%. The other two also
-// have works closer than the gap, but `shake` can find those.
-test "these rings with decided raises get the cheapest schedule, whose works are staggered" {
+// If `climb_jointly` never staggers, the search misses the first ring by 1.3%. The moves of `shake`
+// can find the other two's schedules.
+test "these rings with decided raises get the cheapest schedule, once works may be staggered" {
   expect percent_over_least(with_decisions(random_study(3017, 3, 10, 5), 3017)) == 0.0
   expect percent_over_least(with_decisions(random_study(328, 3, 10, 5), 328)) == 0.0
   expect percent_over_least(with_decisions(random_gap_study(147, 3, 50, 4, 15), 147)) == 0.0

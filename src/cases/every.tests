@@ -9,7 +9,7 @@ const north = Section {
   name: "North",
   height_cm: 500,
   max_height_cm: 600,
-  failure_curve: curve_of([(500, 0.0006), (560, 0.0006 / 10.0)]),
+  failure_curve: curve_of([(500, 0.0006), (560, 0.00006)]),
   cost_per_cm: 0.5,
   fixed_cost: 12.0,
 }
@@ -127,7 +127,7 @@ test "--every works with standard input, and with works in the first year and th
     Section { ..north, failure_curve: curve_of([(500, 0.002), (560, 0.0002)]) },
     Section {
       ..south,
-      failure_curve: curve_of([(450, 0.0003), (510, 0.0003 / 10.0)]),
+      failure_curve: curve_of([(450, 0.0003), (510, 0.00003)]),
       decided_raises: raises_of([(2044, 20), (2052, 20)]),
     },
   ]
@@ -175,7 +175,7 @@ test "--every works with standard input, and with works in the first year and th
 test "a year with several reasons for a row has one" with scenarios {
   strong_south = Section {
     ..south,
-    failure_curve: curve_of([(450, 0.00008), (510, 0.00008 / 10.0)]),
+    failure_curve: curve_of([(450, 0.00008), (510, 0.000008)]),
     cost_per_cm: 1.0,
     fixed_cost: 20.0,
   }
