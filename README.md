@@ -1,9 +1,17 @@
 # Dike raising schedule
-A command that decides when and how much to raise each section of a ring dike, for the least
-construction cost plus expected flood damage. The weakest section sets the ring's flood risk.
+This command is for an analyst who plans the upkeep of a ring dike, whose weakest section sets the
+flood risk of the land inside. You describe the sections, the rise of the sea, the economy and the
+highest flood probability that you accept. The program decides when and how much to raise each
+section, and aims for the least construction cost plus expected flood damage.
+
+## Planning a ring
+From the top of this project, build the program and give it the example study,
+[examples/polder.json](examples/polder.json):
 
     stet build -o tmp/dike
     tmp/dike examples/polder.json
+
+It prints this report, whose last table goes on to 2150:
 
     Acceptable: the flood probability is within the limit of 1 in 1,000 in every year.
 
@@ -47,38 +55,95 @@ construction cost plus expected flood damage. The weakest section sets the ring'
     2031         1 in 7,042             1.73  Sea wall
     ...
 
-Give `-` to read the study from standard input. The exit code is 0 for an acceptable schedule, 1 for
-one that breaks the limit, 2 for a study or a command line that can't be used, and 3 for lost output.
-A pipe that its reader closes, as `head` does, gives 141.
+The first line is the verdict. In the calendar, the raises of one year are a *work*, and share one
+setup cost. To plan your own ring, copy the example and change its fields, which are listed under
+[The study](#the-study). Give `-` in place of the file to read the study from standard input.
 
-## A shorter yearly table
-`--every N`, before or after the study, cuts the "Yearly risk" table down to:
-- the study's first year and its last
-- each calendar year that's a multiple of N, so from 2033, `--every 10` gives 2040 and not 2043
-- each year in which a section is raised, whether the raise is decided or new, and the year before
-- each year that's over the limit, so that the OVER LIMIT marks still agree with the verdict.
+The exit code is 0 for an acceptable schedule, 1 for one that breaks the limit, 2 for a study or a
+command line that can't be used, and 3 for lost output. A pipe that its reader closes, as `head`
+does, gives 141.
 
-This takes the example's report from 159 lines to 48:
+## What you can rely on
+The verdict and the building rules are proved, which means that they hold for every study. The costs
+are only tested, which means that they were right on many studies. Three things need your care:
+- **The schedule may not be the cheapest.** It usually is, but it has cost up to 7.12% more in
+  [our measurements](#how-far-it-has-missed), and nothing bounds the miss.
+- **A failure curve that starts nearly flat can hide risk,** with no warning. So give
+  [points as low as the sea will take the section](#flat-curves).
+- **A very generous height cap can make a run take minutes.** So give each section
+  [a real cap](#how-long-it-takes).
 
-    tmp/dike --every 25 examples/polder.json
+### What's proved
+These hold with any `--every`, under the provisos that follow them.
 
-    ...
-    Yearly risk
-    Year  Flood probability  Expected damage  Weakest
-    2030         1 in 7,187             1.67  Sea wall
-    2050         1 in 3,971             4.32  Old harbor
-    2061         1 in 2,833             7.36  Old harbor
-    2062        1 in 22,383             0.95  Sea wall
-    2075        1 in 17,153             1.56  Sea wall
-    2100         1 in 8,556             4.89  Old harbor
-    2109         1 in 6,490             7.57  Old harbor
-    2110        1 in 30,116             1.66  Sea wall
-    2125        1 in 22,155             2.95  Sea wall
-    2150        1 in 12,559             8.13  Old harbor
+**The verdict is right.**
+- The report begins with "Acceptable" exactly when every section is within your limit in every year.
+- Once the program starts to read a study, it exits with 0 or 1 only after printing the whole report.
+  Then 0 means that the limit is kept, and 1 that it's broken.
+- Every section that the calendar leaves over the limit is named, with its first such year.
 
-Every year is still planned and costed, and the rest of the report and the exit code don't change.
-So a period's highest risk may be from a year that has no row. N is a whole number from 1 to 9999,
-and any other value, or none, is refused with exit code 2. The default is 1, which shows every year.
+**Saving money never costs you the limit.**
+- If building as high and as soon as the rules allow would keep the limit, your schedule keeps it too.
+  No schedule is ever higher than that one. So if any schedule can keep the limit, yours does, provided
+  that a higher dike is never likelier to fail, which is only tested.
+- The ring is over the limit only in years when some section is over it even at the most that it can
+  be by then. In those years it's as safe as with every section at its most.
+
+**The calendar can be built.**
+- Heights never fall or pass their caps. A section's raises are whole steps, and are at least the
+  minimum number of years apart, counting its decided raises and its `last_raised_year`.
+- Every decided raise is there in its year and size, and no other raise comes before
+  `first_open_year`. The check of past and decided raises objects to exactly the four things that are
+  listed under [Works that are already decided](#works-that-are-already-decided).
+- Each raise is listed once, in order of year, and each year's raises make one work.
+- If any raise that the program chose were a step smaller, with the others the same size, some year's
+  risk would be higher.
+
+**The risks and the caps follow from your study.**
+- Take a section's height in a year, less the sea's rise so far. The section is never counted as safer
+  than a point of its curve above that height, or as likelier to fail than a point below it.
+- No study gets a report if a section's present height, less the sea's rise, falls more than a
+  thousandth of a centimeter below a curve that starts flat, under a probability of 1.
+- Each year's risk is the highest of any section. The one named weakest is the first in the study that
+  has that risk, to one part in a billion. Each period names its years' weakest section, and ends only
+  when that changes or the study ends.
+- A section is listed as capped, once, exactly when one more step would take it over its cap. It's
+  listed with the first year in which that's so, and the height that it ends with.
+- The yearly table has just the years listed under [A shorter yearly table](#a-shorter-yearly-table),
+  once each and in order, so it hides no year that's over the limit. The text above it is the same
+  with any `--every`.
+
+### The proofs' provisos
+- They start from the study as the program has read it, and take each probability as it's computed.
+- They end at the values that the report is written from. Of the wording, they cover only whether it
+  begins with "Acceptable", and that `--every` changes nothing above the yearly table.
+- "Within the limit" and "as safe" allow [a margin of a trillionth](#the-limit).
+- They don't show that the program finishes, or that it never crashes.
+- Some rules hold because they're checked on every run. That goes for the study's own rules, such as
+  its ranges. It also goes for each schedule that the search moves to, which has to pass a proved check
+  of the building rules, and of the limit where that can be kept. Only the first schedule, and taking
+  the needless steps out of the last, are proved outright to keep those. Only a bug could fail the
+  check, and the program would then crash, with no report.
+
+### What's only tested
+Most of these are compared with a separate, plain model of the problem, on generated studies.
+- **Reading your input.** Tests show that the program works with the command line and the values that
+  you gave. They also cover exit codes 2 and 3 and their messages, and that a refused command line
+  never exits with 0 or 1.
+- **The costs.** That includes charging each work one setup, and the total with a free hand.
+- **How cheap the schedule is.** The tests try every schedule of small rings, and use an exact solver
+  for up to 120 years, gaps of up to 40, and rings cut into up to 32 parts. For one section, the gaps go
+  past 60 years. It's also only tested that taking out needless steps never adds to the total or to a
+  risk, beyond the margin.
+- **The failure probability between and beyond a curve's points.** That a higher dike is never
+  likelier to fail there is tried on curves from flat to sheer. Tests also show that a flat start is
+  refused just when the sea takes the section below its first point, and no other curve is.
+- **That rounding stays within the margin.** Studies in round numbers are compared with whole-number
+  arithmetic, for the schedule, the verdict, the "Even at" lines, the OVER LIMIT marks and the odds. So
+  are probabilities on sheer curves, at heights of up to a billion centimeters.
+- **The printing.** Each part of the report is compared with the model, and each row that `--every`
+  keeps with its row in the full table. That the lines under the verdict say nothing false, and come in
+  the right order, is part of this.
 
 ## The study
 A study is a JSON file like [examples/polder.json](examples/polder.json). Heights are whole
@@ -86,7 +151,7 @@ centimeters. Money is in any one unit, such as millions of euros, at constant pr
 
 | Field | Meaning |
 |-|-|
-| `first_year`, `last_year` | The years to plan, both included. Nothing later is counted. |
+| `first_year`, `last_year` | The years to plan, both included. Nothing later is counted, so late raises look less worthwhile than they are. |
 | `sea_rise_cm_per_year` | Each centimeter of sea undoes a centimeter of dike. |
 | `flood_damage` | What a flood would cost in the first year. |
 | `economic_growth_percent` | How much that damage grows each year. |
@@ -109,6 +174,7 @@ centimeters. Money is in any one unit, such as millions of euros, at constant pr
 | `decided_raises` | Optional. Raises that are built as given, each a `year` and its `raise_cm`, in any order. |
 | `last_raised_year` | Optional. The year of its last raise before the study, which `height_cm` already includes. It costs nothing, and counts toward the minimum gap. |
 
+### Flat curves
 **A curve that starts flat** can't say what happens below its first point. So a study is refused, with
 the section's name, if a section's first two points have the same probability, under 1, and its present
 height less the sea's rise is below the first point in any year. Exactly at that point is fine, and
@@ -179,26 +245,40 @@ With the example's old harbor capped at 610:
 Those lines follow the "Even at" lines, in the study's order. One is left out only if an "Even at"
 line has the same section and year.
 
-## How it searches
-Dynamic programming gives one section its cheapest schedule while the others keep theirs. The same
-method tries joint works for the whole ring, for each pair of sections, for all but one, and for the
-strongest and the weakest sections of each work, until nothing helps. If past or decided raises or
-`first_open_year` close any year to a section, it also tries works that different sections do less
-than the gap apart, and making each work a step larger or smaller.
+## A shorter yearly table
+`--every N`, before or after the study, cuts the "Yearly risk" table down to:
+- the study's first year and its last
+- each calendar year that's a multiple of N, so from 2033, `--every 10` gives 2040 and not 2043
+- each year in which a section is raised, whether the raise is decided or new, and the year before
+- each year that's over the limit, so that the OVER LIMIT marks still agree with the verdict.
 
-Last, on any ring, it forces changes and lets the sections adapt. It lets sections build less than
-the gap apart, and has all that can join a work replan together. It bars a work from its year and
-those near it, and from its size. That's done for the first works, one more than there are sections,
-and is repeated while it saves over 0.1%.
+This takes the example's report from 159 lines to 48:
 
-No raise that the program chooses has a needless step: one that it could do without, with the other
-raises the same size, and neither the total nor any year's risk higher. So a section with a
-`cost_per_cm` of 0 goes only as high as lowers the ring's risk. Decided raises stay as given.
+    tmp/dike --every 25 examples/polder.json
 
-**It may miss the cheapest schedule, and nothing bounds by how much.** This is how it did against an
+    ...
+    Yearly risk
+    Year  Flood probability  Expected damage  Weakest
+    2030         1 in 7,187             1.67  Sea wall
+    2050         1 in 3,971             4.32  Old harbor
+    2061         1 in 2,833             7.36  Old harbor
+    2062        1 in 22,383             0.95  Sea wall
+    2075        1 in 17,153             1.56  Sea wall
+    2100         1 in 8,556             4.89  Old harbor
+    2109         1 in 6,490             7.57  Old harbor
+    2110        1 in 30,116             1.66  Sea wall
+    2125        1 in 22,155             2.95  Sea wall
+    2150        1 in 12,559             8.13  Old harbor
+
+Every year is still planned and costed, and the rest of the report and the exit code don't change.
+So a period's highest risk may be from a year that has no row. N is a whole number from 1 to 9999,
+and any other value, or none, is refused with exit code 2. The default is 1, which shows every year.
+
+## How far it has missed
+**The search may miss the cheapest schedule, and nothing bounds by how much.** This is how it did against an
 exact solver on made-up rings. Those of eight or more are small rings with their sections cut into
 equal parts, since other large ones are beyond that solver's reach. Other rings may do worse.
-Every row was measured with the search as it is now.
+Every row was measured with the search as it is now. The first table's rings have nothing decided.
 
 | Sections | Years | Minimum gap | Rings | Missed the cheapest | Worst miss seen |
 |-|-|-|-|-|-|
@@ -241,81 +321,46 @@ or no setup.
 | Cheap beside dear | 2 | 41 to 65 | 20 to 40 | 10,000 | 14 | 0.94% |
 | Cheap beside dear | 8 | 41 to 65 | 20 to 40 | 200 | 2 | 0.42% |
 
-For 300 years in steps of 10 cm, 20 sections take 2 seconds, and 100 take a minute. Closed years make
-the search longer, and the free hand takes a second search. With past or decided raises on half of
-the sections, 20 took 6 seconds in place of 2, and 40 took 54 in place of 6.
+## How long it takes
+For 300 years in steps of 10 cm, 20 sections take 2 seconds, and 100 take a minute. Years in which a
+section can't be raised make the search longer, and the free hand takes a second search. With past or
+decided raises on half of the sections, 20 took 6 seconds in place of 2, and 40 took 54 in place of 6.
 
 **Very generous caps can be slow.** The time grows with the square of the steps that are worth trying.
 They all are if `cost_per_cm` is 0, and very many are if a curve levels off, so that each step still
 helps a little. So give such a section a real cap. With caps of 9,999 cm and steps of 1 cm, the
 example takes 6 minutes if every `cost_per_cm` is 0, and over 3 if every curve nearly levels off.
 
-## What's proved, and what's tested
-The proofs start from the study as the program has read it, and take each probability as it's
-computed. They end at the values that the report is written from, unless a rule below speaks of the
-report's text. They don't show that the program finishes, or that it never panics. "Within the limit"
-always allows the margin of a trillionth.
+## How it searches
+Dynamic programming gives one section its cheapest schedule while the others keep theirs. The same
+method tries joint works for the whole ring, for each pair of sections, for all but one, and for the
+strongest and the weakest sections of each work, until nothing helps. If past or decided raises or
+`first_open_year` close any year to a section, it also tries works that different sections do less
+than the gap apart, and making each work a step larger or smaller.
 
-These are proved, with any `--every`:
-- The report's text begins with "Acceptable" exactly when every section is within the limit in every
-  year.
-- Once the program starts to read a study, it exits with 0 or 1 only after printing the whole report.
-  Then 0 means that the limit is kept, and 1 that it's broken.
-- If building as high and as soon as the rules allow would keep the limit, your schedule keeps it
-  too. No schedule can have a section higher than that in any year. So if any schedule can keep the
-  limit, yours does, provided that a higher dike is never likelier to fail, which is only tested.
-- The ring is over the limit only in years when some section is over it even at the most that it can
-  be by then. In those years it's as safe, to the same margin, as with every section at its most.
-- Take a section's height in a year, less the sea's rise so far. The section is never counted as
-  safer than a point of its curve above that height, or likelier to fail than one below it.
-- No study gets a report if a section's present height, less the sea's rise, falls more than a
-  thousandth of a centimeter below a curve that starts flat, under a probability of 1. That the line
-  is drawn exactly at the first point, and that no other curve is refused for it, is only tested.
-- The calendar has every raise of the schedule once, in order of year. Heights never fall or pass
-  their caps. A section's raises are whole steps, at least the minimum number of years apart. That
-  includes decided raises, and the gap after `last_raised_year`.
-- Every decided raise is in the calendar, in its year and size, and no other raise comes before
-  `first_open_year`.
-- If any raise that the program chose were a step smaller, with the others the same size, some year's
-  risk would be higher. That taking out needless steps never adds to the total or to a risk, beyond
-  the margin, is only tested.
-- The check of past and decided raises objects to exactly the four things that are listed under
-  "Works that are already decided".
-- All of a year's raises are grouped into one work, which holds no other year's. That a work is
-  charged one setup is only tested.
-- Each year's risk is the highest of any section. The one named weakest is the first in the study
-  that has that risk, to one part in a billion. Each period names its years' weakest section, and
-  ends only when that changes or the study ends.
-- A section is listed as capped, once, exactly when one more step would take it over its cap. Its
-  year is the first in which that's so, and its height is the one that it ends with.
-- The years chosen for the yearly table are just those listed under "A shorter yearly table", once
-  each and in order. No year that's over the limit is left out.
-- Every section that the calendar leaves over the limit is in the list that the verdict names, with
-  the first year in which it's over. That the list has nothing false, and its order, are only tested.
-- The report's text above the yearly table is the same with any N.
+Last, on any ring, it forces changes and lets the sections adapt. It lets sections build less than
+the gap apart, and has all that can join a work replan together. It bars a work from its year and
+those near it, and from its size. That's done for the first works, one more than there are sections,
+and is repeated while it saves over 0.1%.
 
-These are only tested, mostly against a separate, plain model:
-- **Reading the command line and the study,** so that the program works with the values that you gave.
-- **The failure probability** between and beyond a curve's points. That a higher dike is never
-  likelier to fail there is tried on generated curves, from flat to sheer.
-- **That rounding stays within the margin.** The proofs take each probability as it's computed.
-  Studies in round numbers are compared with whole-number arithmetic, for the schedule, the verdict,
-  the "Even at" lines, the OVER LIMIT marks and the odds. So are probabilities on sheer curves, at
-  heights of up to a billion centimeters.
-- **The costs and the printing.** Each part of the report is compared with the model on generated
-  schedules, which have ties, many periods, capped sections and joint works. So are the `decided`
-  marks, the "most it can be" and "This calendar leaves" lines, and the free hand's total, on
-  generated studies.
-- **The rows that `--every` prints.** On generated schedules, their years are compared with the
-  model's, and each row with that year's row in the full table.
-- **How cheap the schedule is.** The tests try every schedule of small rings, and use an exact solver
-  for up to 120 years, gaps of up to 40, and rings cut into up to 32 parts. For one section, the gaps
-  go past 60 years.
-- **Exit codes 2 and 3,** and their messages. That a refused command line never exits with 0 or 1 is
-  part of this.
+No raise that the program chooses has a needless step: one that it could do without, with the other
+raises the same size, and neither the total nor any year's risk higher. So a section with a
+`cost_per_cm` of 0 goes only as high as lowers the ring's risk. Decided raises stay as given.
 
-Two things are checked on every run. One is the study's own rules, such as its ranges. The other is
-each schedule that the search moves to. Only its first schedule, and taking the needless steps out of
-its last, are proved outright to keep the building rules, and the limit where it can be kept. For the
-others, the rules above hold because a proved check comes first. Only a bug could fail it, and the
-program would then panic, with no report.
+## For a programmer
+A change has to pass `stet prove --thorough`, and then `stet test --thorough --scripts`.
+[NOTES.md](NOTES.md) has the rules that it must keep.
+
+| In src/ | What's there |
+|-|-|
+| main | The command line and the exit codes. |
+| study, curve | A study's types, and the arithmetic of heights, probabilities and costs. |
+| reading, conflict | Reading a study, and refusing one. |
+| schedule, reach, risk | The building rules, how high a section can get, and the limit. |
+| search, moves, trim | The search's stages, its moves, and taking out needless steps. |
+| climb, ladder, tables | The dynamic program that every move uses. |
+| report, calendar, overrun, free_hand | The report, and the findings that it's written from. |
+| cases/ | Tests of the whole command, by topic. |
+| model.tests, samples.tests | The plain model, which calls none of the program's code, and the tests' studies. |
+
+A module's own tests stand beside it, and the scripts in test/ run the built program.
